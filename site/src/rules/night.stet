@@ -1,0 +1,106 @@
+// One mushroom's night. It sprouts, turns its water into stalk, opens, and sheds what's left.
+import ./flight { Site, Spore, fly, opening_time }
+import ./meadow { Meadow }
+
+// A night brings this many drops of water, and each one makes either some stalk or one spore.
+pub const night_water = 100
+
+pub type Drops = Int where 0 <= it <= night_water
+
+// These are in milliseconds.
+pub const sprouting_time = 1_500
+pub const time_per_drop = 130
+
+// These are in millimeters.
+pub const sprout_height = 50
+pub const height_per_drop = 4
+
+pub fn height_after(drops: Drops) -> Int { sprout_height + drops * height_per_drop }
+
+pub fn time_after(drops: Drops) -> Int { sprouting_time + drops * time_per_drop }
+
+// The spores from a cap that opens once its stalk has had this much water.
+pub fn shed(meadow: Meadow, site: Site, stalk_water: Drops) -> List<Spore> {
+  claim result.size == night_water - stalk_water
+  claim every spore in result { spore.place >= site.origin }
+
+  var spores = List<Spore>()
+  for index in 0..night_water - stalk_water {
+    spores.push(fly(meadow, site, height_after(stalk_water), time_after(stalk_water), index))
+  }
+
+  spores
+}
+
+pub type Stage = sprouting | rising | drifting | settled
+
+// `clock` is the milliseconds since dusk. Every flight is worked out as the cap starts to open,
+// and the clock then plays them.
+pub type Night {
+  pub readonly site: Site,
+  pub readonly clock: Int = 0,
+  pub readonly stalk_water: Drops = 0,
+  pub readonly is_open: Bool = false,
+  pub readonly spores: List<Spore> = [],
+}
+  // Each drop goes to the stalk or to a spore, and never to both.
+  claim if @is_open { @stalk_water + @spores.size == 100 } else { @spores.is_empty() }
+
+pub fn Night.new(site: Site) -> Night { Night { site } }
+
+pub fn Night.stage(self) -> Stage {
+  if not @is_open {
+    return if @clock < sprouting_time { :sprouting } else { :rising }
+  }
+
+  is_over = @clock >= @opened_at() + opening_time and @spores.all(spore => spore.lands_at <= @clock)
+  if is_over { :settled } else { :drifting }
+}
+
+pub fn Night.height(self) -> Int { height_after(@stalk_water) }
+
+pub fn Night.opened_at(self) -> Int { time_after(@stalk_water) }
+
+// The water that the stalk hasn't had.
+pub fn Night.spore_water(self) -> Int { night_water - @stalk_water }
+
+// Lets time pass. A stalk that has drunk all the water stops, and its cap opens empty.
+pub fn Night.advance(edit self, elapsed: u16) {
+  claim identical(@site, old @site) and @clock == old @clock + elapsed
+
+  // The stalk never gives water back.
+  claim @stalk_water >= old @stalk_water
+
+  // It keeps growing until the cap opens, and after that nothing can be traded.
+  claim if not old @is_open { @is_open == (@stalk_water == 100) }
+  claim if not @is_open { @clock < time_after(@stalk_water) + time_per_drop }
+  claim if old @is_open { identical(self, Night { ..old self, clock: @clock }) }
+
+  @clock += elapsed
+  if @is_open { return }
+  @stalk_water = ((@clock - sprouting_time) / time_per_drop).clamp(@stalk_water, night_water)
+  @is_open = @stalk_water == night_water
+}
+
+// Opens the cap if the mushroom is rising, and otherwise does nothing.
+pub fn Night.open(edit self, meadow: Meadow) {
+  claim identical(@site, old @site) and @stalk_water == old @stalk_water
+  claim if old @stage() == :rising { @is_open } else { identical(self, old self) }
+
+  if @stage() != :rising { return }
+  @spores = shed(meadow, @site, @stalk_water)
+  @is_open = true
+}
+
+// Where every spore comes down, including those that are still in the air.
+pub fn Night.places(self) -> List<Int> { @spores.map(spore => spore.place) }
+
+// Where spores have come down so far.
+pub fn Night.landed(self) -> List<Int> {
+  claim result.size == @spores.count(spore => spore.lands_at <= @clock)
+
+  // The night doesn't end with a spore in the air.
+  claim if @stage() == :settled { result == @places() and result.size + @stalk_water == 100 }
+
+  @spores.filter(spore => spore.lands_at <= @clock).map(spore => spore.place)
+}
