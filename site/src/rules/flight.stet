@@ -25,7 +25,7 @@ data Build { sink_speed: F64, flutter_rate: F64, flutter_phase: F64 }
 // A few spores are much lighter than the rest, so a larger crop has a longer reach.
 fn Build.new(index: Int, seed: Int) -> Build {
   Build {
-    sink_speed: mix(38.0, 135.0, scatter(index, seed + 1).sqrt()),
+    sink_speed: mix(0.0, 135.0, scatter(index, seed + 1).pow(0.55)),
     flutter_rate: between(1.2, 2.8, index, seed + 2),
     flutter_phase: between(0.0, tau, index, seed + 3),
   }
@@ -34,19 +34,20 @@ fn Build.new(index: Int, seed: Int) -> Build {
 // How much of the wind reaches a point. Deep in the grass, the air is almost still.
 fn exposure(meadow: Meadow, at: Point) -> F64 {
   grass = meadow.grass_at(at.x)
-  mix(0.16, 1.0, ramp(at.y, 0.55 * grass, 1.1 * grass))
+  mix(0.2, 1.0, ramp(at.y, 0.5 * grass, 1.1 * grass))
 }
 
-// A gust lifts a spore as well as pushing it, though never by as much as the spore sinks.
-fn drift(meadow: Meadow, site: Site, build: Build, at: Point, time: Int) -> Point {
+// A gust lifts a spore as well as pushing it. Dew gathers on it as it flies, so it always lands.
+fn drift(meadow: Meadow, site: Site, build: Build, at: Point, time: Int, age: Int) -> Point {
   speed = site.wind.speed_at(at.x.to_int_clamped() - site.origin, time)
   exposed = exposure(meadow, at)
   angle = build.flutter_phase + build.flutter_rate * F64(time) / 1000.0
-  lift = 0.07 * F64(speed - site.wind.breeze) + 42.0 * angle.sin()
+  lift = 0.16 * F64(speed - site.wind.breeze) + 42.0 * angle.sin()
+  sink = build.sink_speed + 14.0 * F64(age) / 1000.0
   seconds = F64(step_time) / 1000.0
   Point {
     x: at.x + seconds * exposed * F64(speed) * (1.0 + 0.2 * angle.cos()),
-    y: at.y + seconds * (exposed * lift - build.sink_speed),
+    y: at.y + seconds * (exposed * lift - sink),
   }
 }
 
@@ -62,7 +63,7 @@ pub fn fly(meadow: Meadow, site: Site, height: Int, opened_at: Int, index: Int) 
   var path = List<Point>(), time = released_at
   while at.y > 0.0 {
     path.push(at)
-    at = drift(meadow, site, build, at, time)
+    at = drift(meadow, site, build, at, time, time - released_at)
     time += step_time
   }
 

@@ -4,10 +4,10 @@ import ./curves { mix, rolling }
 
 // No journey reaches either edge, and the ground beyond them is dry.
 const upwind_edge = -5_000
-pub const downwind_edge = 100_000
+const downwind_edge = 100_000
 
 // The meadow gets drier as far as this place, and then stays as it is.
-const driest_place = 18_000
+const driest_place = 12_000
 
 pub type MeadowNumber = Int where 1 <= it <= 99_999
 
@@ -35,8 +35,8 @@ pub fn Meadow.new(number: MeadowNumber) -> Meadow {
   var meadow = Meadow.of(number, [(:damp, 260)])
   while meadow.end() < downwind_edge {
     dryness = min(meadow.end(), driest_place) * 100 / driest_place
-    meadow.add_gap(rng.between(260, 480) + dryness * rng.between(2, 7), edit rng)
-    meadow.add(:damp, rng.between(220, 340) - dryness * 3 / 2)
+    meadow.add_gap(rng.between(220, 460) + dryness * rng.between(2, 7), edit rng)
+    meadow.add(:damp, rng.between(170, 260) - dryness)
   }
 
   meadow
@@ -89,5 +89,5 @@ pub fn Meadow.ground_at(self, place: Int) -> Ground {
 pub fn Meadow.grass_at(self, place: F64) -> F64 {
   swathes = rolling(place / 1100.0, @number)
   tufts = rolling(place / 310.0, -@number)
-  mix(70.0, 320.0, 0.8 * swathes + 0.2 * tufts)
+  mix(70.0, 270.0, 0.8 * swathes + 0.2 * tufts)
 }

@@ -12,8 +12,8 @@ pub const sprouting_time = 1_500
 pub const time_per_drop = 130
 
 // These are in millimeters.
-pub const sprout_height = 50
-pub const height_per_drop = 4
+pub const sprout_height = 90
+pub const height_per_drop = 3
 
 pub fn height_after(drops: Drops) -> Int { sprout_height + drops * height_per_drop }
 

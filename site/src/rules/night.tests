@@ -15,7 +15,7 @@ test "a sprout can't be opened" {
 test "opening at once makes a hundred spores on the shortest stalk" {
   var night = night_at(1_500)
   night.open(Meadow(3))
-  expect night.height() == 50 and night.spores.size == 100
+  expect night.height() == 90 and night.spores.size == 100
 }
 
 test "forty drops of stalk leave sixty spores, whatever happens next" {
@@ -33,7 +33,7 @@ test "a mushroom that's never opened spends everything on its stalk" {
   var night = night_at(14_499)
   expect night.stage() == :rising and night.spore_water() == 1
   night.advance(1)
-  expect night.stage() == :drifting and night.height() == 450
+  expect night.stage() == :drifting and night.height() == 390
   night.advance(2_400)
   expect night.stage() == :settled and night.spores.is_empty()
 }

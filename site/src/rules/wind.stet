@@ -32,10 +32,10 @@ pub type Wind { pub readonly breeze: Int, pub readonly gusts: List<Gust> }
 
 pub fn Wind.new(seed: Int) -> Wind {
   var rng = random.new(seed)
-  var wind = Wind { breeze: rng.between(90, 150), gusts: [] }
+  var wind = Wind { breeze: rng.between(110, 160), gusts: [] }
   var arrives_at = warning_time + rng.below(2_000)
   while arrives_at < calm_time {
-    gust = Gust { arrives_at, length: rng.between(850, 1_250), strength: rng.between(160, 460) }
+    gust = Gust { arrives_at, length: rng.between(850, 1_250), strength: rng.between(180, 480) }
     wind.gusts.push(gust)
     arrives_at += rng.between(3_400, 5_200)
   }

@@ -1,0 +1,72 @@
+// A line of mushrooms across a meadow, one each night.
+import ./census { farthest_on_damp, is_farthest_on_damp }
+import ./flight { Site }
+import ./meadow { Meadow }
+import ./night { Night }
+import ./wind { Wind }
+
+pub const most_nights = 7
+
+pub type Journey {
+  pub readonly meadow: Meadow,
+  pub readonly past: List<Night>,
+  pub readonly tonight: Night,
+}
+  claim @past.size < most_nights
+  // Every mushroom after the first grew from its parent's farthest spore on damp soil.
+  claim every i in 1..@past.size { is_heir(@meadow, @past[i - 1], @past[i].site.origin) }
+  claim if @past.last() is some(parent) { is_heir(@meadow, parent, @tonight.site.origin) }
+
+spec fn is_heir(meadow: Meadow, parent: Night, place: Int) -> Bool {
+  is_farthest_on_damp(meadow, parent.places(), place)
+}
+
+pub fn Journey.new(meadow: Meadow) -> Journey {
+  Journey { meadow, past: [], tonight: dusk(meadow, 0, 0) }
+}
+
+// A meadow has the same weather for everyone who crosses it.
+fn dusk(meadow: Meadow, nights_before: Int, origin: Int) -> Night {
+  seed = meadow.number * 100 + nights_before * 10
+  Night(Site { origin, wind: Wind(seed), seed })
+}
+
+pub fn Journey.advance(edit self, elapsed: u16) { @tonight.advance(elapsed) }
+
+pub fn Journey.open_cap(edit self) { @tonight.open(@meadow) }
+
+// Where the next mushroom would grow, going by the spores of this night that have landed so far.
+pub fn heir_of(meadow: Meadow, night: Night) -> Int? { farthest_on_damp(meadow, night.landed()) }
+
+pub fn Journey.heir(self) -> Int? { heir_of(@meadow, @tonight) }
+
+// How far the line has got, in millimeters.
+pub fn Journey.distance(self) -> Int { @heir() else @tonight.site.origin }
+
+pub fn Journey.night_number(self) -> Int { @past.size + 1 }
+
+pub fn Journey.nights(self) -> List<Night> { @past + [@tonight] }
+
+pub fn Journey.can_go_on(self) -> Bool {
+  @tonight.stage() == :settled and @heir() is not none and @night_number() < most_nights
+}
+
+pub fn Journey.is_over(self) -> Bool {
+  // A journey never ends early while any spore has found damp soil, or is on its way to some.
+  claim if result and @past.size < 6 {
+    every place in @tonight.places() { @meadow.ground_at(place) != :damp }
+  }
+
+  @tonight.stage() == :settled and not @can_go_on()
+}
+
+// Starts the next night, if there is one yet.
+pub fn Journey.go_on(edit self) {
+  claim if old @can_go_on() { @past.size == old @past.size + 1 } else { identical(self, old self) }
+  claim if old @can_go_on() { identical(@past.last(), some(old @tonight)) }
+
+  if not @can_go_on() { return }
+  origin = @heir() else panic("a journey that can go on has an heir")
+  next = dusk(@meadow, @night_number(), origin)
+  @past.push(replace(edit @tonight, next))
+}
