@@ -1,0 +1,41 @@
+// The canvas, and the loop that paints it.
+import browser
+import ./paint/brush { Pen }
+import ./paint/camera { Camera }
+import ./paint/scene { paint_scene }
+import ./rules/journey { Journey }
+import ./rules/meadow { Meadow }
+
+pub view Stage() {
+  <canvas
+    class="stage"
+    role="img"
+    aria-label="The meadow"
+    on.mount={await animate(element)}
+  ></canvas>
+}
+
+fn animate(canvas: HTMLCanvasElement) {
+  pen = canvas.get_context("2d", alpha: false) else return
+  journey = Journey(Meadow(1))
+  loop {
+    now = await Window.next_frame()
+    (width, height) = fit(canvas, pen)
+    camera = Camera { width, height, ground: height * 0.8, center: 500.0, scale: 0.8 }
+    paint_scene(pen, camera, journey, 1.0, now / 1000.0)
+  }
+}
+
+// Gives the canvas as many pixels as it covers on the screen, and returns its size in CSS pixels.
+fn fit(canvas: HTMLCanvasElement, pen: Pen) -> (F64, F64) {
+  (width, height) = (F64(max(canvas.client_width, 1)), F64(max(canvas.client_height, 1)))
+  density = min(window.device_pixel_ratio, 2.0)
+  (across, down) = ((width * density).to_int_clamped(), (height * density).to_int_clamped())
+  if canvas.width != across or canvas.height != down {
+    canvas.width = across
+    canvas.height = down
+  }
+
+  pen.set_transform(density, 0, 0, density, 0, 0)
+  (width, height)
+}
