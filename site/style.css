@@ -14,6 +14,8 @@
   --moss: #86e8a0;
 }
 
-body { background: var(--earth); color: var(--cream) }
+body, main { background: var(--earth); color: var(--cream) }
 
-.stage { display: block; width: 100%; height: 100dvh }
+.play { display: grid; grid-template: minmax(0, 1fr) auto / minmax(0, 1fr); height: 100dvh; user-select: none }
+.window { position: relative; overflow: hidden }
+.stage { position: absolute; width: 100%; height: 100%; cursor: pointer; touch-action: manipulation }

@@ -1,28 +1,27 @@
 // The canvas, and the loop that paints it.
 import browser
+import ./game
 import ./paint/brush { Pen }
-import ./paint/camera { Camera }
+import ./paint/framing { frame }
 import ./paint/scene { paint_scene }
-import ./rules/journey { Journey }
-import ./rules/meadow { Meadow }
 
 pub view Stage() {
   <canvas
     class="stage"
     role="img"
     aria-label="The meadow"
+    on.pointerdown={if event.button == 0 { game.press() }}
     on.mount={await animate(element)}
   ></canvas>
 }
 
 fn animate(canvas: HTMLCanvasElement) {
   pen = canvas.get_context("2d", alpha: false) else return
-  journey = Journey(Meadow(1))
   loop {
     now = await Window.next_frame()
     (width, height) = fit(canvas, pen)
-    camera = Camera { width, height, ground: height * 0.8, center: 500.0, scale: 0.8 }
-    paint_scene(pen, camera, journey, 1.0, now / 1000.0)
+    camera = frame(game.journey, width, height)
+    paint_scene(pen, camera, game.journey, 0.0, now / 1000.0)
   }
 }
 

@@ -4,6 +4,8 @@ import ./air { Air }
 import ./brush { Pen, in_meadow }
 import ./camera { Camera }
 import ./grass { paint_grass }
+import ./mushroom { paint_mushroom }
+import ./roots { paint_roots }
 import ./sky { paint_hills, paint_moon, paint_sky }
 import ./soil { paint_soil }
 
@@ -16,5 +18,7 @@ pub fn paint_scene(pen: Pen, camera: Camera, journey: Journey, twilight: F64, se
   in_meadow(pen, camera, () => {
     paint_grass(pen, camera, journey.meadow, air)
     paint_soil(pen, camera, journey.meadow, seconds)
+    paint_roots(pen, journey.tonight)
+    paint_mushroom(pen, journey.tonight)
   })
 }

@@ -53,13 +53,15 @@ pub fn Night.stage(self) -> Stage {
     return if @clock < sprouting_time { :sprouting } else { :rising }
   }
 
-  is_over = @clock >= @opened_at() + opening_time and @spores.all(spore => spore.lands_at <= @clock)
+  is_over =
+    @clock >= @last_drop_at() + opening_time and @spores.all(spore => spore.lands_at <= @clock)
   if is_over { :settled } else { :drifting }
 }
 
 pub fn Night.height(self) -> Int { height_after(@stalk_water) }
 
-pub fn Night.opened_at(self) -> Int { time_after(@stalk_water) }
+// When the stalk had its latest drop, which is also when an open cap began to open.
+pub fn Night.last_drop_at(self) -> Int { time_after(@stalk_water) }
 
 // The water that the stalk hasn't had.
 pub fn Night.spore_water(self) -> Int { night_water - @stalk_water }

@@ -1,0 +1,53 @@
+.dock {
+  display: grid;
+  grid-template-columns: 1fr auto 1fr;
+  gap: 0.9rem clamp(1rem, 4vw, 3rem);
+  align-items: center;
+  width: min(100%, 72rem);
+  margin-inline: auto;
+  padding: 0 1.25rem 1.1rem;
+}
+
+.main-button {
+  width: 15rem;
+  height: 3.25rem;
+  border: 0;
+  border-radius: 2rem;
+  background: var(--gold);
+  box-shadow: 0 0 2rem #ffd47933;
+  color: #2a1c0c;
+  font: 600 1.25rem var(--font-heading);
+  opacity: 1;
+  touch-action: manipulation;
+}
+
+.main-button[aria-disabled="true"] { background: #ffffff12; box-shadow: none; color: var(--faded) }
+
+.gauge p {
+  display: flex;
+  justify-content: space-between;
+  margin: 0 0 0.35rem;
+  color: var(--faded);
+  font-size: 0.875rem;
+  white-space: nowrap;
+}
+
+.gauge b { color: var(--cream); font-variant-numeric: tabular-nums }
+
+.bar { position: relative; height: 0.5rem; border-radius: 0.25rem; background: #ffffff1a }
+.bar > div { height: 100%; border-radius: inherit; background: #a8906f }
+.water .bar { background: var(--water); overflow: hidden }
+.water .bar > div { border-radius: 0 }
+.water .bar.open { background: var(--gold) }
+.bar > .grass-line { position: absolute; top: -0.25rem; width: 3px; height: 1rem; background: var(--moss) }
+
+@media (max-width: 40rem) {
+  .dock { grid-template-columns: 1fr 1fr; padding-inline: 0.75rem }
+  .gauge p { font-size: 0.75rem }
+  .main-button { order: 1; grid-column: 1 / -1; width: 100% }
+}
+
+@media (max-height: 30rem) {
+  .dock { row-gap: 0.3rem; padding-bottom: 0.4rem }
+  .main-button { height: 2.5rem }
+}

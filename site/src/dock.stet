@@ -1,0 +1,54 @@
+// The instruments and the button, under the picture.
+import ./game
+import ./rules/night { Night }
+
+pub view Dock() {
+  <footer class="dock">
+    <WaterGauge night={game.journey.tonight}/>
+    <MainButton/>
+    <Clearance/>
+  </footer>
+}
+
+// There's one button all night, and it's never really disabled, so it keeps the keyboard's focus.
+view MainButton() {
+  live is_waiting = game.screen == :meadow and game.stage is :sprouting | :drifting
+  live label = match (game.screen, game.stage) {
+    (:cover, _) => "Begin"
+    (_, :sprouting) => "Sprouting…"
+    (_, :rising) => "Open the parasol"
+    (_, :drifting | :settled) => "Waiting for dawn…"
+  }
+
+  <button class="main-button" autofocus aria-disabled={@is_waiting} on.click={game.press()}>
+    {@label}
+  </button>
+}
+
+view WaterGauge(night: Night) {
+  <div class="gauge water">
+    <p>
+      <span>"Stalk " <b>{night.stalk_water.with_noun("drop", "drops")}</b></span>
+      <span>"Spores " <b>"{night.spore_water()}"</b></span>
+    </p>
+    <div class="bar" class.open={night.is_open}><div style.width="{night.stalk_water}%"></div></div>
+  </div>
+}
+
+view Clearance() {
+  live origin = game.journey.tonight.site.origin
+  live grass = game.journey.meadow.grass_at(F64(@origin))
+  live height = F64(game.journey.tonight.height())
+  live tallest = F64(night.height_after(night.night_water))
+
+  <div class="gauge clearance">
+    <p>
+      <span>"Cap " <b>"{(@height / 10.0).to_fixed(0)} cm"</b></span>
+      <span>"Grass " <b>"{(@grass / 10.0).to_fixed(0)} cm"</b></span>
+    </p>
+    <div class="bar">
+      <div style.width="{100.0 * @height / @tallest}%"></div>
+      <div class="grass-line" style.left="{100.0 * @grass / @tallest}%"></div>
+    </div>
+  </div>
+}

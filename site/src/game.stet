@@ -1,0 +1,31 @@
+// The journey that's being played, and the one thing that the player can do to it.
+import ./rules/journey { Journey }
+import ./rules/meadow { Meadow }
+
+// A hidden tab gets no frames. A longer gap counts as this many milliseconds, so the night waits.
+const longest_frame = 250
+
+pub type Screen = cover | meadow
+
+pub var screen = Screen.cover
+pub var journey = Journey(Meadow(1))
+
+pub live stage = @journey.tonight.stage()
+
+pub fn press() {
+  match @screen {
+    :cover => @screen = :meadow
+    :meadow => @journey.open_cap()
+  }
+}
+
+task pass_time {
+  run while @screen == :meadow
+
+  var last_frame = (await Window.next_frame()).round()
+  loop {
+    now = (await Window.next_frame()).round()
+    @journey.advance(u16((now - last_frame).to_int_clamped(0, longest_frame)))
+    last_frame = now
+  }
+}

@@ -1,0 +1,29 @@
+// Steps that the page tests share.
+import test_tabs { BrowserTab, css, open_blank_tab, wait }
+
+pub fn open_game(address: Str = "/") -> BrowserTab {
+  tab = open_blank_tab()
+  tab.resize(800, 600)
+  tab.set_frame_rate(4)
+  tab.visit(address)
+  tab
+}
+
+pub fn begin(address: Str = "/") -> BrowserTab {
+  tab = open_game(address)
+  tab.click("Begin")
+  tab
+}
+
+pub fn spores_left(tab: BrowserTab) -> Int {
+  tab.texts(css(".water b"))[1].to_int() else panic("the gauge shows no number")
+}
+
+// Waits until the stalk has had exactly this much water. Frames are quick only for the last drops.
+pub fn grow_to(tab: BrowserTab, drops: Int) {
+  while spores_left(tab) > 100 - drops + 8 { wait(500ms) }
+  tab.set_frame_rate(10)
+  while spores_left(tab) > 100 - drops { wait(100ms) }
+  tab.set_frame_rate(4)
+  expect spores_left(tab) == 100 - drops
+}
