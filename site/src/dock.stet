@@ -1,9 +1,11 @@
 // The instruments and the button, under the picture.
 import ./game
+import ./lookout { Lookout }
 import ./rules/night { Night }
 
 pub view Dock() {
   <footer class="dock">
+    <Lookout meadow={game.journey.meadow} night={game.journey.tonight}/>
     <WaterGauge night={game.journey.tonight}/>
     <MainButton/>
     <Clearance/>

@@ -4,13 +4,15 @@ import ./air { Air }
 import ./brush { Pen, in_meadow }
 import ./camera { Camera }
 import ./grass { paint_grass }
+import ./gusts { paint_gusts }
 import ./mushroom { paint_mushroom }
 import ./roots { paint_roots }
 import ./sky { paint_hills, paint_moon, paint_sky }
 import ./soil { paint_soil }
 
 pub fn paint_scene(pen: Pen, camera: Camera, journey: Journey, twilight: F64, seconds: F64) {
-  air = Air { seconds }
+  (site, clock) = (journey.tonight.site, journey.tonight.clock)
+  air = Air { gusts: site.wind.in_sight(clock), origin: site.origin, clock, seconds }
   paint_sky(pen, camera, twilight, seconds)
   fullness = F64(journey.night_number()) / F64(most_nights)
   paint_moon(pen, camera.width * 0.84, camera.ground * 0.3, camera.ground * 0.05, fullness)
@@ -18,6 +20,7 @@ pub fn paint_scene(pen: Pen, camera: Camera, journey: Journey, twilight: F64, se
   in_meadow(pen, camera, () => {
     paint_grass(pen, camera, journey.meadow, air)
     paint_soil(pen, camera, journey.meadow, seconds)
+    paint_gusts(pen, camera, air)
     paint_roots(pen, journey.tonight)
     paint_mushroom(pen, journey.tonight)
   })
