@@ -20,30 +20,26 @@ table Row | spacing: F64 | stature: F64 | color: Int {
 }
 
 pub fn paint_grass(pen: Pen, camera: Camera, meadow: Meadow, air: Air) {
-  for row in Row.all {
-    if row == :front { paint_flowers(pen, camera, meadow, air) }
-    pen.fill_style = sheen(pen, camera, air, rgb(row.color))
-    (first, last) = camera.indexes(row.spacing, longest_lean)
-    for i in first..=last {
-      x = (F64(i) + scatter(i, row.color)) * row.spacing
-      height = meadow.grass_at(x) * row.stature * between(0.68, 1.0, i, row.color + 1)
-      _ = paint_blade(pen, x, height, air.lean(x) + between(-0.2, 0.16, i, row.color + 2), 3.2)
-    }
-  }
-
+  paint_row(pen, camera, meadow, air, :back)
+  paint_row(pen, camera, meadow, air, :middle)
+  paint_flowers(pen, camera, meadow, air)
+  paint_row(pen, camera, meadow, air, :front)
   pen.fill_style = wash(pen, 0.0, 90.0, ["#04121699", "#04121600"])
   pen.fill_rect(camera.left(), 0, camera.right() - camera.left(), 90)
 }
 
-fn sheen(pen: Pen, camera: Camera, air: Air, green: Color) -> CanvasGradient {
-  gradient = pen.create_linear_gradient(camera.left(), 0, camera.right(), 0)
-  for stop in 0..=16 {
-    share = F64(stop) / 16.0
-    gustiness = air.gustiness(mix(camera.left(), camera.right(), share))
-    gradient.add_color_stop(share, green.toward(silver, 0.42 * gustiness).css())
+// Each blade has a flat color, since hundreds of shapes are slow to fill with a gradient.
+fn paint_row(pen: Pen, camera: Camera, meadow: Meadow, air: Air, row: Row) {
+  var last_sheen: F64? = none
+  (first, last) = camera.indexes(row.spacing, longest_lean)
+  for i in first..=last {
+    x = (F64(i) + scatter(i, row.color)) * row.spacing
+    sheen = (0.42 * air.gustiness(x)).round_to(2)
+    if sheen != last_sheen { pen.fill_style = rgb(row.color).toward(silver, sheen).css() }
+    last_sheen = sheen
+    height = meadow.grass_at(x) * row.stature * between(0.68, 1.0, i, row.color + 1)
+    _ = paint_blade(pen, x, height, air.lean(x) + between(-0.2, 0.16, i, row.color + 2), 3.2)
   }
-
-  gradient
 }
 
 // Returns where its tip is.

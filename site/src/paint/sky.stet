@@ -62,15 +62,16 @@ fn Ridge.height_at(self, x: F64) -> F64 {
 }
 
 pub fn paint_hills(pen: Pen, camera: Camera, twilight: F64) {
-  air = sky_color(2, twilight).toward(sky_color(3, 0.0), 0.45)
+  air = sky_color(2, twilight).toward(rgb(0x35558a), 0.45)
   for ridge in Ridge.all {
     far = camera.distant(ridge.pace)
     color = rgb(0x081820).toward(air, ridge.haze)
     mist = color.toward(sky_color(4, twilight), 0.22)
     in_meadow(pen, far, () => {
-      pen.fill_style = wash(pen, ridge.high, ridge.low * 0.4, [color.css(), mist.css()])
-      paint_ridge(pen, far, ridge)
+      pen.fill_style = color.css()
       paint_trees(pen, far, ridge)
+      pen.fill_style = wash(pen, ridge.low, 0.0, [color.css(), mist.css()])
+      paint_ridge(pen, far, ridge)
     })
   }
 }
