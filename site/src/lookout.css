@@ -22,6 +22,7 @@ path { vector-effect: non-scaling-stroke; stroke-linecap: round }
 .dry { fill: #5a4632 }
 .stone { fill: #666b7c }
 .pond { fill: #35599f }
+.spores { stroke: var(--gold); stroke-width: 3 }
 .stalk { stroke: var(--cream); stroke-width: 2 }
 .cap { stroke: var(--cream); stroke-width: 7; scale: 0.01 1; transition: scale 2s, stroke-width 2s }
 .cap.open { stroke-width: 4; scale: 1.5 1 }

@@ -38,6 +38,7 @@ pub view Lookout(meadow: Meadow, night: Night) {
           height="60"
         />
       }
+      <path class="spores" d={spore_dots(night)}/>
       <path class="stalk" d="M 0 0 V {-night.height()}"/>
       <path class="cap" class.open={night.is_open} d="M -40 {-night.height()} h 80"/>
     </svg>
@@ -51,6 +52,17 @@ fn grass_outline(meadow: Meadow, origin: Int) -> Text {
   }
 
   outline + " V 0"
+}
+
+fn spore_dots(night: Night) -> Text {
+  var dots = ""
+  for spore in night.spores {
+    if night.clock < spore.released_at { continue }
+    at = spore.position(night.clock)
+    dots += "M {(at.x - F64(night.site.origin)).round()} {-at.y.round()} h 1 "
+  }
+
+  dots
 }
 
 // This is a graph of the gust's push, so the strongest gusts are the tallest.

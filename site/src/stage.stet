@@ -2,7 +2,9 @@
 import browser
 import ./game
 import ./paint/brush { Pen }
-import ./paint/framing { frame }
+import ./paint/camera { Camera }
+import ./paint/framing { frame, glide }
+import ./rules/curves { mix }
 import ./paint/scene { paint_scene }
 
 pub view Stage() {
@@ -17,12 +19,21 @@ pub view Stage() {
 
 fn animate(canvas: HTMLCanvasElement) {
   pen = canvas.get_context("2d", alpha: false) else return
+  var camera = frame_for(canvas, pen), twilight = 1.0, last_frame = 0.0
   loop {
     now = await Window.next_frame()
-    (width, height) = fit(canvas, pen)
-    camera = frame(game.journey, width, height)
-    paint_scene(pen, camera, game.journey, 0.0, now / 1000.0)
+    seconds = (now - last_frame) / 1000.0
+    last_frame = now
+    camera = glide(camera, frame_for(canvas, pen), 1.0 - (-3.2 * seconds).exp())
+    is_dawn = game.stage == :settled
+    twilight = mix(twilight, if is_dawn { 1.0 } else { 0.0 }, 1.0 - (-1.1 * seconds).exp())
+    paint_scene(pen, camera, game.journey, twilight, now / 1000.0)
   }
+}
+
+fn frame_for(canvas: HTMLCanvasElement, pen: Pen) -> Camera {
+  (width, height) = fit(canvas, pen)
+  frame(game.journey, width, height)
 }
 
 // Gives the canvas as many pixels as it covers on the screen, and returns its size in CSS pixels.

@@ -16,3 +16,8 @@ pub fn forecast(wind: Wind, time: Int) -> Text {
   seconds = (gust.arrives_at - time).ceil_div(1_000)
   "{gust_name(gust.strength)} " + (if seconds > 0 { "in {seconds} s" } else { "now" })
 }
+
+pub fn meters(millimeters: Int) -> Text {
+  centimeters = (millimeters + 5) / 10
+  "{centimeters / 100}.{(centimeters % 100).zero_pad(2)} m"
+}

@@ -9,3 +9,5 @@ test "the forecast counts down to a gust, and then sees it off" {
   expect forecast(wind, wind.gusts[1].arrives_at - 1_500) == "Soft gust in 2 s"
   expect forecast(wind, wind.gusts[2].arrives_at) == "Strong gust now"
 }
+
+expect meters(0) == "0.00 m" and meters(3_074) == "3.07 m" and meters(11_995) == "12.00 m"

@@ -43,3 +43,16 @@ pub fn wash(pen: Pen, from_y: F64, to_y: F64, colors: [Str]) -> CanvasGradient {
 
   gradient
 }
+
+// A few words on a lozenge, centered on a point. The pen is in pixels.
+pub fn label(pen: Pen, text: Str, x: F64, y: F64, ink: Str, paper: Str) {
+  pen.font = "600 13px system-ui, sans-serif"
+  pen.text_align = :center
+  width = max(pen.measure_text(text).width + 14.0, 22.0)
+  pen.fill_style = paper
+  pen.begin_path()
+  pen.round_rect(x - width / 2.0, y - 11.0, width, 22, 11)
+  pen.fill()
+  pen.fill_style = ink
+  pen.fill_text(text, x, y + 4.5)
+}

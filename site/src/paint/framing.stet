@@ -1,4 +1,5 @@
 // Where the camera should look.
+import ../rules/curves { mix }
 import ../rules/journey { Journey }
 import ./camera { Camera }
 
@@ -6,9 +7,49 @@ import ./camera { Camera }
 const close_height = 580.0
 const close_width = 640.0
 
+// The camera draws back no further than this share of a close view's scale.
+const widest = 0.42
+
+// This many millimeters are kept in view on each side of whatever is being followed.
+const margin = 330.0
+
 pub fn frame(journey: Journey, width: F64, height: F64) -> Camera {
-  ground = max(height * 0.8, height - 150.0)
+  night = journey.tonight
+  origin = F64(night.site.origin)
+  close = close_on(origin, width, height)
+
+  // The camera trails its goal, so it aims where the leading spore is about to be.
+  leader = night.spores.map(spore => spore.position(night.clock + 400).x).max() else origin
+  match night.stage() {
+    :sprouting | :rising => close
+    :drifting => take_in(close, origin, leader, closest: 0.95)
+    :settled => {
+      // Spores that overshot the heir are shown only as far as the parent stays in view too.
+      room = width / (widest * close.scale) - 2.0 * margin
+      last = max(F64(journey.distance()), min(leader, origin + room))
+      take_in(close, origin, last, closest: 0.6)
+    }
+  }
+}
+
+fn close_on(place: F64, width: F64, height: F64) -> Camera {
+  ground = max(height - (height * 0.2).clamp(68.0, 150.0), 1.0)
   scale = min(ground / close_height, width / close_width)
-  center = F64(journey.tonight.site.origin) - 0.1 * width / scale
-  Camera { width, height, ground, center, scale }
+  Camera { width, height, ground, center: place - 0.1 * width / scale, scale }
+}
+
+// Draws back to show both places. If they're too far apart for that, it keeps `to` in view.
+fn take_in(close: Camera, from: F64, to: F64, closest: F64) -> Camera {
+  fitting = close.width / (to - from + 2.0 * margin)
+  scale = fitting.clamp(widest * close.scale, closest * close.scale)
+  Camera { ..close, scale, center: max((from + to) / 2.0, to + margin - close.width / 2.0 / scale) }
+}
+
+// The camera that has gone a share of the way to its goal.
+pub fn glide(camera: Camera, goal: Camera, share: F64) -> Camera {
+  Camera {
+    ..goal,
+    center: mix(camera.center, goal.center, share),
+    scale: mix(camera.scale, goal.scale, share),
+  }
 }

@@ -1,5 +1,7 @@
 // The picture of the night that's being played.
 import ../rules/journey { Journey, most_nights }
+import ../rules/meadow { Meadow }
+import ../rules/night { Night }
 import ./air { Air }
 import ./brush { Pen, in_meadow }
 import ./camera { Camera }
@@ -9,19 +11,40 @@ import ./mushroom { paint_mushroom }
 import ./roots { paint_roots }
 import ./sky { paint_hills, paint_moon, paint_sky }
 import ./soil { paint_soil }
+import ./spores { paint_counts, paint_flag, paint_heirs_flight, paint_spores }
 
 pub fn paint_scene(pen: Pen, camera: Camera, journey: Journey, twilight: F64, seconds: F64) {
-  (site, clock) = (journey.tonight.site, journey.tonight.clock)
-  air = Air { gusts: site.wind.in_sight(clock), origin: site.origin, clock, seconds }
+  meadow = journey.meadow
+  night = journey.tonight
+  gusts = night.site.wind.in_sight(night.clock)
+  air = Air { gusts, origin: night.site.origin, clock: night.clock, seconds }
+
   paint_sky(pen, camera, twilight, seconds)
   fullness = F64(journey.night_number()) / F64(most_nights)
-  paint_moon(pen, camera.width * 0.84, camera.ground * 0.3, camera.ground * 0.05, fullness)
+  paint_moon(pen, camera.width * 0.86, camera.ground * 0.34, camera.ground * 0.05, fullness)
+  paint_land(pen, camera, meadow, air, twilight)
+  for earlier in journey.past { paint_generation(pen, camera, meadow, earlier) }
+  paint_generation(pen, camera, meadow, night)
+  in_meadow(pen, camera, () => paint_spores(pen, camera, meadow, night))
+  paint_counts(pen, camera, meadow, night)
+  paint_flag(pen, camera, meadow, night)
+}
+
+fn paint_land(pen: Pen, camera: Camera, meadow: Meadow, air: Air, twilight: F64) {
   paint_hills(pen, camera, twilight)
   in_meadow(pen, camera, () => {
-    paint_grass(pen, camera, journey.meadow, air)
-    paint_soil(pen, camera, journey.meadow, seconds)
+    paint_grass(pen, camera, meadow, air)
+    paint_soil(pen, camera, meadow, air.seconds)
     paint_gusts(pen, camera, air)
-    paint_roots(pen, journey.tonight)
-    paint_mushroom(pen, journey.tonight)
+  })
+}
+
+fn paint_generation(pen: Pen, camera: Camera, meadow: Meadow, night: Night) {
+  farthest = night.places().max() else night.site.origin
+  if not camera.sees(F64(night.site.origin) - 250.0, F64(farthest) + 250.0) { return }
+  in_meadow(pen, camera, () => {
+    paint_heirs_flight(pen, camera, meadow, night)
+    paint_roots(pen, night)
+    paint_mushroom(pen, night)
   })
 }
