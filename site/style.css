@@ -19,3 +19,23 @@ body, main { background: var(--earth); color: var(--cream) }
 .play { display: grid; grid-template: minmax(0, 1fr) auto / minmax(0, 1fr); height: 100dvh; user-select: none }
 .window { position: relative; overflow: hidden }
 .stage { position: absolute; width: 100%; height: 100%; cursor: pointer; touch-action: manipulation }
+
+/* A press on the words goes through to the picture under them. */
+.overlay {
+  position: absolute;
+  inset: 0;
+  display: flex;
+  flex-direction: column;
+  align-items: center;
+  padding: clamp(0.4rem, 2dvh, 1rem) clamp(0.75rem, 2vw, 1.5rem);
+  pointer-events: none;
+}
+
+.advice { margin: 0; font: italic 1.2rem/1.3 var(--font-heading); text-align: center; text-wrap: balance }
+
+/* On a wide screen, these fit between the two ends of the top bar. */
+@media (min-width: 68rem) {
+  .advice, .dawn { margin-top: -2.6rem }
+}
+
+@keyframes appear { from { opacity: 0 } }

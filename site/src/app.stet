@@ -1,11 +1,27 @@
+import ./dawn { DawnReport }
 import ./dock { Dock }
+import ./game
 import ./stage { Stage }
+import ./top_bar { TopBar }
+import ./words
 
 view Page() {
-  <main class="dark">
-    <div class="play">
-      <div class="window"><Stage/></div>
-      <Dock/>
+  <main class="dark"><Play/></main>
+}
+
+view Play() {
+  <div class="play">
+    <div class="window">
+      <Stage/>
+      <div class="overlay">
+        <TopBar/>
+        if game.stage == :settled {
+          <DawnReport journey={game.journey}/>
+        } else {
+          <p class="advice">{words.advice(game.journey)}</p>
+        }
+      </div>
     </div>
-  </main>
+    <Dock/>
+  </div>
 }

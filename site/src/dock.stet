@@ -19,7 +19,8 @@ view MainButton() {
     (:cover, _) => "Begin"
     (_, :sprouting) => "Sprouting…"
     (_, :rising) => "Open the parasol"
-    (_, :drifting | :settled) => "Waiting for dawn…"
+    (_, :drifting) => "Drifting…"
+    (_, :settled) => "Next night"
   }
 
   <button class="main-button" autofocus aria-disabled={@is_waiting} on.click={game.press()}>

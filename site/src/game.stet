@@ -15,6 +15,7 @@ pub live stage = @journey.tonight.stage()
 pub fn press() {
   match @screen {
     :cover => @screen = :meadow
+    :meadow if @stage == :settled => @journey.go_on()
     :meadow => @journey.open_cap()
   }
 }

@@ -27,3 +27,17 @@ pub fn grow_to(tab: BrowserTab, drops: Int) {
   tab.set_frame_rate(4)
   expect spores_left(tab) == 100 - drops
 }
+
+pub fn wait_for_dawn(tab: BrowserTab) {
+  for _ in 0..20 {
+    if tab.count(css(".dawn")) == 0 { wait(1s) }
+  }
+
+  expect tab.is_visible(css(".dawn"))
+}
+
+pub fn play_night(tab: BrowserTab, drops: Int) {
+  grow_to(tab, drops)
+  tab.click("Open the parasol")
+  wait_for_dawn(tab)
+}

@@ -1,5 +1,7 @@
 // The sentences and figures that the page works out.
 import ./rules/wind { Wind }
+import ./rules/journey { Journey }
+import ./rules/night { Night }
 
 table gust_name(strength: Int) -> Str {
   0..=279   => "Soft gust"
@@ -20,4 +22,33 @@ pub fn forecast(wind: Wind, time: Int) -> Text {
 pub fn meters(millimeters: Int) -> Text {
   centimeters = (millimeters + 5) / 10
   "{centimeters / 100}.{(centimeters % 100).zero_pad(2)} m"
+}
+
+// What the player should know right now.
+pub fn advice(journey: Journey) -> Text {
+  night = journey.tonight
+  if night.is_open { return whereabouts(night) }
+  if night.stage() == :sprouting { return "A hundred drops of water must last the night." }
+  if night.spore_water() <= 15 {
+    return "The water is running out. Open while there are spores!"
+  }
+
+  if F64(night.height()) < journey.meadow.grass_at(F64(night.site.origin)) {
+    return "The air is still down here. Rise above the grass."
+  }
+
+  "Clear of the grass. The cap is slow, so open just as a gust arrives."
+}
+
+fn whereabouts(night: Night) -> Text {
+  if night.spores.is_empty() { return "The stalk has drunk every drop." }
+  held = night.spores.count(spore => night.clock < spore.released_at)
+  landed = night.landed().size
+  "{held} in the cap · {night.spores.size - held - landed} in the air · {landed} landed"
+}
+
+pub fn outcome(journey: Journey) -> Text {
+  if journey.tonight.spores.is_empty() { return "All stalk, and no spores" }
+  heir = journey.heir() else return "No spore found damp soil"
+  "A spore took root {meters(heir - journey.tonight.site.origin)} away"
 }

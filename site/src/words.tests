@@ -1,3 +1,5 @@
+import ./rules/meadow { Meadow }
+
 test "the forecast counts down to a gust, and then sees it off" {
   wind = Wind(100)
   at = wind.gusts[0].arrives_at
@@ -11,3 +13,27 @@ test "the forecast counts down to a gust, and then sees it off" {
 }
 
 expect meters(0) == "0.00 m" and meters(3_074) == "3.07 m" and meters(11_995) == "12.00 m"
+
+fn journey_after(drops: u16, meadow: Meadow = Meadow(1)) -> Journey {
+  var journey = Journey(meadow)
+  journey.advance(1_500 + drops * 130)
+  journey
+}
+
+// The grass there is 118 mm tall, and ten drops take the cap from 90 mm to 120.
+test "the advice follows the grass and the water" {
+  expect advice(journey_after(9)).ends_with("Rise above the grass.")
+  expect advice(journey_after(10)).starts_with("Clear of the grass.")
+  expect advice(journey_after(85)).starts_with("The water is running out.")
+  expect advice(journey_after(100)) == "The stalk has drunk every drop."
+}
+
+test "spores that all fall on stone are counted, and come to nothing" {
+  var journey = journey_after(60, meadow: Meadow.of(1, [(:stone, 100_000)]))
+  journey.open_cap()
+  journey.advance(2_400)
+  expect advice(journey) == "0 in the cap · 40 in the air · 0 landed"
+  journey.advance(30_000)
+  expect advice(journey) == "0 in the cap · 0 in the air · 40 landed"
+  expect outcome(journey) == "No spore found damp soil"
+}

@@ -1,0 +1,28 @@
+.dawn {
+  display: flex;
+  gap: 0.6rem 2rem;
+  padding: 0.9rem 1.25rem;
+  border: 1px solid #ffffff1f;
+  border-radius: 1rem;
+  background: #14112bcc;
+  animation: appear 0.6s;
+}
+
+h2 { margin: 0; font: 600 1.35rem/1.2 var(--font-heading); color: var(--gold) }
+.landed { margin: 0.15rem 0 0.6rem; font-size: 0.875rem }
+
+dl { display: flex; justify-content: space-between; gap: 1.1rem; margin: 0; white-space: nowrap }
+dl > div { display: flex; flex-direction: column-reverse; padding-left: 0.5rem; border-left: 3px solid }
+dt { margin: 0; color: var(--faded); font-size: 0.75rem; font-weight: 400 }
+dd { margin: 0; color: var(--cream); font-size: 1.15rem; font-weight: 700; line-height: 1.2 }
+
+.damp { color: var(--moss) }
+.dry { color: #a8855c }
+.stone { color: #a4a9b8 }
+.pond { color: #5d93d6 }
+
+@media (max-width: 44rem) {
+  .dawn { flex-direction: column; width: min(100%, 24rem); padding: 0.7rem 0.9rem }
+  h2 { font-size: 1.15rem }
+  dl { gap: 0.4rem }
+}

@@ -1,0 +1,21 @@
+// The report on a night, once its last spore is down.
+import ./rules/census { Census }
+import ./rules/journey { Journey }
+import ./rules/meadow { Ground }
+import ./words
+
+pub view DawnReport(journey: Journey) {
+  live counts = Census.of(journey.meadow, journey.tonight.landed())
+
+  <section class="dawn" aria-label="The night's report">
+    <div role="status">
+      <h2>{words.outcome(journey)}</h2>
+      <p class="landed">"{@counts.total().with_noun("spore", "spores")} landed"</p>
+      <dl>
+        for ground in Ground.all {
+          <div class={ground.name}><dt>{ground.label}</dt><dd>"{@counts.on(ground)}"</dd></div>
+        }
+      </dl>
+    </div>
+  </section>
+}

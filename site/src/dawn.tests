@@ -1,0 +1,43 @@
+import test_tabs { css, wait }
+import ./playing { begin, grow_to, play_night, wait_for_dawn }
+
+with test_tabs
+
+// The counts were made by hand, from the 36 landing places and the first meadow's patches.
+test "dawn counts every spore, and the next night starts from the farthest on damp soil" {
+  set_time_limit(120s)
+  tab = begin()
+  play_night(tab, 64)
+  expect tab.texts(css(".dawn h2, .landed"))
+    == ["A spore took root 3.25 m away", "36 spores landed"]
+  expect tab.texts(css(".dawn dt")) == ["Damp soil", "Dry ground", "Stones", "Water"]
+  expect tab.texts(css(".dawn dd")) == ["13", "14", "0", "9"]
+  dots = tab.attribute(css(".lookout .spores"), "d") else ""
+  expect dots.bytes.count(byte => byte == 'M') == 36 and dots.contains("M 3249 ")
+
+  tab.double_click("Next night")
+  expect tab.texts(css(".progress p")) == ["Night 2 of 7", "3.25 m"]
+  expect tab.texts(css(".water span")) == ["Stalk 0 drops", "Spores 100"]
+
+  // The new mushroom is 150 mm into the damp patch that runs from 3099 to 3282.
+  expect tab.count(css("rect.damp[x='-150'][width='183']")) == 1
+}
+
+test "a press while the spores are drifting does nothing" {
+  set_time_limit(120s)
+  tab = begin()
+  grow_to(tab, 5)
+  tab.double_click("Open the parasol")
+  expect tab.texts(css(".advice")) == ["95 in the cap · 0 in the air · 0 landed"]
+  wait(2s)
+  tab.click(css(".stage"))
+  wait_for_dawn(tab)
+  expect tab.is_visible("Night 1 of 7") and tab.is_visible("95 spores landed")
+}
+
+test "a player who never presses is left with no spores" {
+  set_time_limit(120s)
+  tab = begin()
+  wait_for_dawn(tab)
+  expect tab.texts(css(".dawn h2, .landed")) == ["All stalk, and no spores", "0 spores landed"]
+}
