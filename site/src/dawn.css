@@ -4,7 +4,7 @@
   padding: 0.9rem 1.25rem;
   border: 1px solid #ffffff1f;
   border-radius: 1rem;
-  background: #14112bcc;
+  background: #171334ee;
   animation: appear 0.6s;
 }
 

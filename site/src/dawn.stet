@@ -1,4 +1,5 @@
 // The report on a night, once its last spore is down.
+import ./hindsight_chart { HindsightChart }
 import ./rules/census { Census }
 import ./rules/journey { Journey }
 import ./rules/meadow { Ground }
@@ -17,5 +18,6 @@ pub view DawnReport(journey: Journey) {
         }
       </dl>
     </div>
+    <HindsightChart meadow={journey.meadow} night={journey.tonight}/>
   </section>
 }

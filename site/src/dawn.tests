@@ -41,3 +41,17 @@ test "a player who never presses is left with no spores" {
   wait_for_dawn(tab)
   expect tab.texts(css(".dawn h2, .landed")) == ["All stalk, and no spores", "0 spores landed"]
 }
+
+test "hindsight marks the chosen moment, and shows what a later one would have won" {
+  set_time_limit(120s)
+  tab = begin()
+  play_night(tab, 16)
+  wait(1s)
+  expect tab.is_visible("A spore took root 1.27 m away")
+  expect tab.count(css("figure rect")) == 100 and tab.attribute(css(".chosen"), "x") == "16"
+  (chosen, later) = (tab.bounding_box(css(".chosen")), tab.bounding_box(css("figure [x='64']")))
+  expect (chosen.height / later.height).is_near(1.27 / 3.25, 0.02)
+
+  // The best moment is at 71 drops, which is 55 drops later.
+  expect tab.texts(css("figcaption")) == ["Opening 7.2 s later would have reached 4.01 m."]
+}

@@ -1,7 +1,7 @@
 // The sentences and figures that the page works out.
 import ./rules/wind { Wind }
 import ./rules/journey { Journey }
-import ./rules/night { Night }
+import ./rules/night { Night, time_per_drop }
 
 table gust_name(strength: Int) -> Str {
   0..=279   => "Soft gust"
@@ -37,7 +37,7 @@ pub fn advice(journey: Journey) -> Text {
     return "The air is still down here. Rise above the grass."
   }
 
-  "Clear of the grass. The cap is slow, so open just as a gust arrives."
+  "Clear of the grass. The cap is slow, so open a second before a gust."
 }
 
 fn whereabouts(night: Night) -> Text {
@@ -51,4 +51,19 @@ pub fn outcome(journey: Journey) -> Text {
   if journey.tonight.spores.is_empty() { return "All stalk, and no spores" }
   heir = journey.heir() else return "No spore found damp soil"
   "A spore took root {meters(heir - journey.tonight.site.origin)} away"
+}
+
+// `reaches` has the distance for each amount of stalk water, which is 0 where nothing took root.
+pub fn hindsight(reaches: [Int], chosen: Int) -> Text {
+  best = reaches.max() else 0
+  if best == 0 { return "No moment would have worked tonight." }
+  if reaches.get(chosen) == best { return "That was the night’s best moment." }
+  if reaches.get(chosen) is some(reached) and reached * 100 >= best * 95 {
+    return "Very nearly the night’s best: {meters(best)}."
+  }
+
+  best_drops = reaches.find(best) else panic("the best reach is one of them")
+  seconds = F64((best_drops - chosen).abs() * time_per_drop) / 1000.0
+  direction = if best_drops < chosen { "earlier" } else { "later" }
+  "Opening {seconds.to_fixed(1)} s {direction} would have reached {meters(best)}."
 }
