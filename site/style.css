@@ -14,7 +14,7 @@
   --moss: #86e8a0;
 }
 
-body, main { background: var(--earth); color: var(--cream) }
+html, body, main { background: var(--earth); color: var(--cream) }
 
 .play { display: grid; grid-template: minmax(0, 1fr) auto / minmax(0, 1fr); height: 100dvh; user-select: none }
 .window { position: relative; overflow: hidden }

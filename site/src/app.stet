@@ -1,12 +1,15 @@
 import ./dawn { DawnReport }
 import ./dock { Dock }
+import ./ending { Ending }
 import ./game
 import ./stage { Stage }
 import ./top_bar { TopBar }
 import ./words
 
 view Page() {
-  <main class="dark"><Play/></main>
+  <main class="dark">
+    if game.screen == :ending { <Ending/> } else { <Play/> }
+  </main>
 }
 
 view Play() {

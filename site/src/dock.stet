@@ -20,7 +20,7 @@ view MainButton() {
     (_, :sprouting) => "Sprouting…"
     (_, :rising) => "Open the parasol"
     (_, :drifting) => "Drifting…"
-    (_, :settled) => "Next night"
+    (_, :settled) => if game.journey.is_over() { "See the journey" } else { "Next night" }
   }
 
   <button class="main-button" autofocus aria-disabled={@is_waiting} on.click={game.press()}>

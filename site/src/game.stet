@@ -5,7 +5,7 @@ import ./rules/meadow { Meadow }
 // A hidden tab gets no frames. A longer gap counts as this many milliseconds, so the night waits.
 const longest_frame = 250
 
-pub type Screen = cover | meadow
+pub type Screen = cover | meadow | ending
 
 pub var screen = Screen.cover
 pub var journey = Journey(Meadow(1))
@@ -15,9 +15,16 @@ pub live stage = @journey.tonight.stage()
 pub fn press() {
   match @screen {
     :cover => @screen = :meadow
+    :meadow if @journey.is_over() => @screen = :ending
     :meadow if @stage == :settled => @journey.go_on()
     :meadow => @journey.open_cap()
+    :ending => return
   }
+}
+
+pub fn try_again() {
+  @journey = Journey(@journey.meadow)
+  @screen = :meadow
 }
 
 task pass_time {

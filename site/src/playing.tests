@@ -41,3 +41,11 @@ pub fn play_night(tab: BrowserTab, drops: Int) {
   tab.click("Open the parasol")
   wait_for_dawn(tab)
 }
+
+// In the first meadow, this takes root 1.25 m away, and then spends the second night on stalk.
+pub fn finish_short_journey(tab: BrowserTab) {
+  play_night(tab, 17)
+  tab.click("Next night")
+  wait_for_dawn(tab)
+  tab.click("See the journey")
+}

@@ -1,5 +1,6 @@
 // The sentences and figures that the page works out.
 import ./rules/wind { Wind }
+import ./rules/census { Census }
 import ./rules/journey { Journey }
 import ./rules/night { Night, time_per_drop }
 
@@ -66,4 +67,18 @@ pub fn hindsight(reaches: [Int], chosen: Int) -> Text {
   seconds = F64((best_drops - chosen).abs() * time_per_drop) / 1000.0
   direction = if best_drops < chosen { "earlier" } else { "later" }
   "Opening {seconds.to_fixed(1)} s {direction} would have reached {meters(best)}."
+}
+
+pub fn headline(journey: Journey) -> Text {
+  "{meters(journey.distance())} in {journey.night_number().with_noun("night", "nights")}"
+}
+
+pub fn epitaph(journey: Journey) -> Text {
+  counts = Census.of(journey.meadow, journey.landed())
+  if counts.total() == 0 {
+    return "The line ended where it began, without a single spore."
+  }
+
+  fate = if journey.heir() is none { "The line ended here." } else { "The line lives on." }
+  "{fate} Of {counts.total().with_noun("spore", "spores")}, {counts.damp} found damp soil."
 }

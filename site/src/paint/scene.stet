@@ -2,6 +2,7 @@
 import ../rules/journey { Journey, most_nights }
 import ../rules/meadow { Meadow }
 import ../rules/night { Night }
+import ../words
 import ./air { Air }
 import ./brush { Pen, in_meadow }
 import ./camera { Camera }
@@ -26,11 +27,13 @@ pub fn paint_scene(pen: Pen, camera: Camera, journey: Journey, twilight: F64, se
   for earlier in journey.past { paint_generation(pen, camera, meadow, earlier) }
   paint_generation(pen, camera, meadow, night)
   in_meadow(pen, camera, () => paint_spores(pen, camera, meadow, night))
-  paint_counts(pen, camera, meadow, night)
-  paint_flag(pen, camera, meadow, night)
+  paint_counts(pen, camera, meadow, night.landed())
+  if journey.heir() is some(heir) {
+    paint_flag(pen, camera, heir, words.meters(heir - night.site.origin))
+  }
 }
 
-fn paint_land(pen: Pen, camera: Camera, meadow: Meadow, air: Air, twilight: F64) {
+pub fn paint_land(pen: Pen, camera: Camera, meadow: Meadow, air: Air, twilight: F64) {
   paint_hills(pen, camera, twilight)
   in_meadow(pen, camera, () => {
     paint_grass(pen, camera, meadow, air)
@@ -39,7 +42,7 @@ fn paint_land(pen: Pen, camera: Camera, meadow: Meadow, air: Air, twilight: F64)
   })
 }
 
-fn paint_generation(pen: Pen, camera: Camera, meadow: Meadow, night: Night) {
+pub fn paint_generation(pen: Pen, camera: Camera, meadow: Meadow, night: Night) {
   farthest = night.places().max() else night.site.origin
   if not camera.sees(F64(night.site.origin) - 250.0, F64(farthest) + 250.0) { return }
   in_meadow(pen, camera, () => {

@@ -15,15 +15,39 @@ fn sky_color(band: Int, twilight: F64) -> Color {
 }
 
 pub fn paint_sky(pen: Pen, camera: Camera, twilight: F64, seconds: F64) {
+  fill_sky(pen, camera, twilight)
+  far = camera.distant(0.02)
+  in_meadow(pen, far, () => paint_stars(pen, far, mix(1.0, 0.5, twilight), seconds))
+}
+
+// A sky with dusk at its left end and dawn at its right. The canvas has to start out clear, since
+// the middle of the twilight is rubbed out, and the night is then painted behind it.
+pub fn paint_long_sky(pen: Pen, camera: Camera) {
+  fill_sky(pen, camera, 1.0)
+  eraser = pen.create_linear_gradient(0, 0, camera.width, 0)
+  for (at, color) in [(0.0, "#0003"), (0.35, "#000"), (0.6, "#000"), (0.95, "#0000")] {
+    eraser.add_color_stop(at, color)
+  }
+
+  pen.save()
+  pen.global_composite_operation = :destination_out
+  pen.fill_style = eraser
+  pen.fill_rect(0, 0, camera.width, camera.height)
+  pen.global_composite_operation = :destination_over
+  fill_sky(pen, camera, 0.0)
+  pen.restore()
+  far = camera.distant(0.0)
+  in_meadow(pen, far, () => paint_stars(pen, far, 1.0, 0.0))
+}
+
+fn fill_sky(pen: Pen, camera: Camera, twilight: F64) {
   sky = pen.create_linear_gradient(0, 0, 0, camera.ground)
-  for band in 0..5 {
+  for band in 0..night_sky.size {
     sky.add_color_stop(F64(band) * 0.22, sky_color(band, twilight).css())
   }
 
   pen.fill_style = sky
   pen.fill_rect(0, 0, camera.width, camera.ground + 1.0)
-  far = camera.distant(0.02)
-  in_meadow(pen, far, () => paint_stars(pen, far, mix(1.0, 0.5, twilight), seconds))
 }
 
 fn paint_stars(pen: Pen, camera: Camera, brightness: F64, seconds: F64) {

@@ -65,8 +65,8 @@ pub fn paint_heirs_flight(pen: Pen, camera: Camera, meadow: Meadow, night: Night
 }
 
 // Writes under each patch how many spores are on it. The pen is in pixels.
-pub fn paint_counts(pen: Pen, camera: Camera, meadow: Meadow, night: Night) {
-  for (patch, count) in census.by_patch(meadow, night.landed()) {
+pub fn paint_counts(pen: Pen, camera: Camera, meadow: Meadow, places: [Int]) {
+  for (patch, count) in census.by_patch(meadow, places) {
     x = camera.x_of(F64(patch.from + patch.to) / 2.0)
     if patch.ground == :damp {
       label(pen, "{count}", x, camera.ground + 52.0, ink: "#0b2416", paper: moss_green.css())
@@ -79,11 +79,10 @@ pub fn paint_counts(pen: Pen, camera: Camera, meadow: Meadow, night: Night) {
 }
 
 // Plants a flag where the next mushroom will grow. The pen is in pixels.
-pub fn paint_flag(pen: Pen, camera: Camera, meadow: Meadow, night: Night) {
-  heir = heir_of(meadow, night) else return
+pub fn paint_flag(pen: Pen, camera: Camera, heir: Int, text: Str) {
   (x, top) = (camera.x_of(F64(heir)), camera.ground - 62.0)
   glow(pen, x, camera.ground, 46.0, gold, 0.6)
   pen.fill_style = gold.css()
   pen.fill_rect(x - 0.75, top, 1.5, camera.ground - top)
-  label(pen, words.meters(heir - night.site.origin), x, top, ink: "#2a1c0c", paper: gold.css())
+  label(pen, text, x, top, ink: "#2a1c0c", paper: gold.css())
 }

@@ -47,6 +47,9 @@ pub fn Journey.night_number(self) -> Int { @past.size + 1 }
 
 pub fn Journey.nights(self) -> List<Night> { @past + [@tonight] }
 
+// Where the spores of all the nights have come down.
+pub fn Journey.landed(self) -> List<Int> { @nights().flat_map(night => night.landed()) }
+
 pub fn Journey.can_go_on(self) -> Bool {
   @tonight.stage() == :settled and @heir() is not none and @night_number() < most_nights
 }

@@ -1,0 +1,7 @@
+.ending { display: grid; grid-template-columns: minmax(0, 1fr); gap: 1.25rem; padding-block: 1.5rem 3rem; animation: appear 0.8s }
+
+hgroup { padding-inline: 1rem; outline: 0; text-align: center }
+h1 { margin: 0; color: var(--gold); font: 600 clamp(1.9rem, 5vw, 2.9rem)/1.15 var(--font-heading) }
+p { margin: 0.25rem 0 0; color: var(--faded) }
+
+.choices { display: flex; flex-wrap: wrap; justify-content: center; gap: 0.6rem; padding-inline: 1rem }
