@@ -1,3 +1,4 @@
+import widgets/toasts
 import ./dawn { DawnReport }
 import ./dock { Dock }
 import ./ending { Ending }
@@ -9,6 +10,7 @@ import ./words
 view Page() {
   <main class="dark">
     if game.screen == :ending { <Ending/> } else { <Play/> }
+    <toasts.ToastList/>
   </main>
 }
 

@@ -1,4 +1,4 @@
-import test_tabs { css, wait }
+import test_tabs { becomes_true, css, wait }
 import ./playing { begin, finish_short_journey, play_night }
 
 with test_tabs
@@ -14,6 +14,24 @@ test "seven nights end in a panorama" {
   // The stalks had 315 of the 700 drops.
   expect tab.texts(css("hgroup > *"))
     == ["14.69 m in 7 nights", "The line lives on. Of 385 spores, 70 found damp soil."]
+  expect tab.texts(css("tbody tr")) == [
+    "Night 1 17 83 32 28 0 23 1.25 m",
+    "Night 2 79 21 4 10 7 0 1.39 m",
+    "Night 3 24 76 18 25 28 5 3.32 m",
+    "Night 4 68 32 5 17 0 10 3.44 m",
+    "Night 5 49 51 1 10 0 40 0.70 m",
+    "Night 6 58 42 6 11 12 13 3.95 m",
+    "Night 7 20 80 4 46 0 30 0.66 m",
+  ]
+
+  wait(1s)
+  tab.click("Save the panorama")
+  expect becomes_true(10s, () => tab.downloads().size == 1)
+  picture = tab.downloads()[0]
+  expect picture.name == "parasol-meadow-1.png" and picture.body[1..4] == "PNG".bytes
+
+  // A PNG's header gives its width and then its height.
+  expect (picture.body.be32(16) else 0) > 15 * (picture.body.be32(20) else 0)
 }
 
 test "the panorama travels until it's touched, and the meadow can then be tried again" {
@@ -22,6 +40,7 @@ test "the panorama travels until it's touched, and the meadow can then be tried 
   finish_short_journey(tab)
   expect tab.texts(css("hgroup > *"))
     == ["1.25 m in 2 nights", "The line ended here. Of 83 spores, 32 found damp soil."]
+  expect tab.texts(css("tbody tr"))[1] == "Night 2 100 0 0 0 0 0 None rooted"
 
   start = tab.bounding_box(css("#panorama"))
   wait(2s)

@@ -1,6 +1,7 @@
 // The panorama, in a frame that travels along it until the player takes over.
 import browser
 import extra/zoomable { Zoom, Zoomable }
+import widgets/toasts
 import ./paint/panorama { paint_panorama, panorama_camera }
 import ./rules/curves { mix, ramp }
 import ./rules/journey { Journey }
@@ -50,4 +51,14 @@ fn paint(canvas: HTMLCanvasElement, journey: Journey) {
   pen = canvas.get_context("2d") else return
   pen.scale(density, density)
   paint_panorama(pen, camera, journey)
+}
+
+pub action save_panorama(meadow_number: Int) {
+  skip if running
+
+  canvas = document.element("canvas#panorama")
+  picture = (await canvas.blob("image/png"))
+    else return toasts.show("This browser couldn’t make the picture.", kind: :error)
+
+  Files.download(File([picture], "parasol-meadow-{meadow_number}.png", type: "image/png"))
 }
