@@ -6,3 +6,4 @@ p { margin: 0.25rem 0 0; color: var(--faded) }
 
 .choices { display: flex; flex-wrap: wrap; justify-content: center; gap: 0.6rem; padding-inline: 1rem }
 .logbook { width: min(100% - 2rem, 56rem); margin-inline: auto }
+.best { margin: 0; text-align: center }

@@ -1,12 +1,27 @@
 // The end of a journey.
 import icons { Icon }
+import widgets/toasts
 import ./game
+import ./meadows
 import ./logbook { Logbook }
 import ./panorama_view { Panorama }
 import ./words
 
+action copy_challenge() {
+  skip if running
+
+  link = meadows.link(game.journey.meadow.number)
+  challenge = "My parasols went {words.headline(game.journey)}. Can yours go farther? {link}"
+  if await Clipboard.write(challenge) {
+    toasts.show("Copied. The link opens this meadow, with the same winds.")
+  } else {
+    toasts.show("This browser wouldn’t copy it. The link is {link}", kind: :error, duration: 0s)
+  }
+}
+
 pub view Ending() {
   var is_arriving = true
+  live meadow_number = game.journey.meadow.number
 
   // The second half of a double click on "See the journey" mustn't land on one of the buttons.
   task arrive {
@@ -23,10 +38,17 @@ pub view Ending() {
     <Panorama journey={game.journey}/>
     <div class="choices" inert={@is_arriving}>
       <button class="primary" on.click={game.try_again()}>"Try this meadow again"</button>
-      <button on.click={panorama_view.save_panorama(game.journey.meadow.number)}>
+      <button on.click={game.try_another_meadow()}>
+        <Icon name={icons.shuffle}/>"Another meadow"
+      </button>
+      <button on.click={panorama_view.save_panorama(@meadow_number)}>
         <Icon name={icons.download}/>"Save the panorama"
       </button>
+      <button on.click={copy_challenge()}><Icon name={icons.link}/>"Copy a challenge"</button>
     </div>
+    if meadows.best(@meadow_number) is some(best) {
+      <p class="best">"Your best in meadow {@meadow_number} is {words.meters(best)}."</p>
+    }
     <div class="logbook"><Logbook journey={game.journey}/></div>
   </div>
 }

@@ -1,4 +1,5 @@
 // The journey that's being played, and the one thing that the player can do to it.
+import ./meadows
 import ./rules/journey { Journey }
 import ./rules/meadow { Meadow }
 
@@ -8,7 +9,7 @@ const longest_frame = 250
 pub type Screen = cover | meadow | ending
 
 pub var screen = Screen.cover
-pub var journey = Journey(Meadow(1))
+pub var journey = Journey(Meadow(meadows.requested()))
 
 pub live stage = @journey.tonight.stage()
 
@@ -25,6 +26,17 @@ pub fn press() {
 pub fn try_again() {
   @journey = Journey(@journey.meadow)
   @screen = :meadow
+}
+
+pub fn try_another_meadow() {
+  @journey = Journey(Meadow(meadows.move_on(@journey.meadow.number)))
+  @screen = :meadow
+}
+
+task record_distance {
+  run while @journey.is_over()
+
+  meadows.record(@journey.meadow.number, @journey.distance())
 }
 
 task pass_time {

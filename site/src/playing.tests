@@ -1,7 +1,7 @@
 // Steps that the page tests share.
 import test_tabs { BrowserTab, css, open_blank_tab, wait }
 
-pub fn open_game(address: Str = "/") -> BrowserTab {
+pub fn open_game(address: Str = "/?meadow=1") -> BrowserTab {
   tab = open_blank_tab()
   tab.resize(800, 600)
   tab.set_frame_rate(4)
@@ -9,8 +9,8 @@ pub fn open_game(address: Str = "/") -> BrowserTab {
   tab
 }
 
-pub fn begin(address: Str = "/") -> BrowserTab {
-  tab = open_game(address)
+pub fn begin() -> BrowserTab {
+  tab = open_game()
   tab.click("Begin")
   tab
 }

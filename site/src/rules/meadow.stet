@@ -9,7 +9,9 @@ const downwind_edge = 100_000
 // The meadow gets drier as far as this place, and then stays as it is.
 const driest_place = 12_000
 
-pub type MeadowNumber = Int where 1 <= it <= 99_999
+pub const meadow_count = 99_999
+
+pub type MeadowNumber = Int where 1 <= it <= meadow_count
 
 pub table Ground | label: Str {
   damp           | "Damp soil"

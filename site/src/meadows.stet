@@ -1,0 +1,46 @@
+// Which meadow to cross, and the best that the player has done in each.
+import browser
+import json { Json }
+import locale
+import router
+import storage
+import time
+import ./rules/meadow { MeadowNumber, meadow_count }
+
+const first_day = time.Date { year: 2027, month: 1, day: 1 }
+
+// The longest finished journey in each meadow, in millimeters.
+data Bests { distances: Map<Int, Int> = Map() }
+Bests is Json
+
+live bests = storage.slot("bests", Bests {})
+
+// The address can name a meadow, and otherwise there's a new one each day.
+pub fn requested() -> MeadowNumber {
+  if router.query("meadow")?.to_int() is some(number) and 1 <= number <= meadow_count {
+    return number
+  }
+
+  today = locale.local_date(Clock.now()) else first_day
+  days = today.day_number() - first_day.day_number()
+  1 + days.floor_mod(meadow_count)
+}
+
+// Picks a different meadow, and puts it in the address so that a reload keeps it.
+pub fn move_on(from: MeadowNumber) -> MeadowNumber {
+  number = 1 + (from + Random.below(meadow_count - 1)) % meadow_count
+  router.replace("?meadow={number}")
+  number
+}
+
+pub fn link(number: MeadowNumber) -> Text {
+  "{window.location.origin}{window.location.pathname}?meadow={number}"
+}
+
+pub fn best(number: MeadowNumber) -> Int? { @bests.value.distances.get(number) }
+
+pub fn record(number: MeadowNumber, distance: Int) {
+  @bests.change(it => if distance > (it.distances.get(number) else 0) {
+    it.distances[number] = distance
+  })
+}
