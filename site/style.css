@@ -31,6 +31,22 @@ html, body, main { background: var(--earth); color: var(--cream) }
   pointer-events: none;
 }
 
+.main-button {
+  width: 15rem;
+  height: 3.25rem;
+  border: 0;
+  border-radius: 2rem;
+  background: var(--gold);
+  box-shadow: 0 0 2rem #ffd47933;
+  color: #2a1c0c;
+  font: 600 1.25rem var(--font-heading);
+  opacity: 1;
+  pointer-events: auto;
+  touch-action: manipulation;
+}
+
+.main-button[aria-disabled="true"] { background: #ffffff12; box-shadow: none; color: var(--faded) }
+
 .advice { margin: 0; font: italic 1.2rem/1.3 var(--font-heading); text-align: center; text-wrap: balance }
 
 /* On a wide screen, these fit between the two ends of the top bar. */

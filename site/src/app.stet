@@ -1,15 +1,20 @@
 import widgets/toasts
+import widgets/tooltips
+import ./cover { Cover }
 import ./dawn { DawnReport }
 import ./dock { Dock }
 import ./ending { Ending }
 import ./game
+import ./help { Help }
 import ./stage { Stage }
 import ./top_bar { TopBar }
 import ./words
 
 view Page() {
-  <main class="dark">
+  <main class="dark" on.keydown={help.hear_key(event)}>
     if game.screen == :ending { <Ending/> } else { <Play/> }
+    if game.is_paused { <Help/> }
+    <tooltips.Tooltips/>
     <toasts.ToastList/>
   </main>
 }
@@ -19,14 +24,18 @@ view Play() {
     <div class="window">
       <Stage/>
       <div class="overlay">
-        <TopBar/>
-        if game.stage == :settled {
-          <DawnReport journey={game.journey}/>
-        } else {
-          <p class="advice">{words.advice(game.journey)}</p>
-        }
+        if game.screen == :cover { <Cover/> } else { <Commentary/> }
       </div>
     </div>
-    <Dock/>
+    if game.screen == :meadow { <Dock/> }
   </div>
+}
+
+view Commentary() {
+  <TopBar/>
+  if game.stage == :settled {
+    <DawnReport journey={game.journey}/>
+  } else {
+    <p class="advice">{words.advice(game.journey)}</p>
+  }
 }

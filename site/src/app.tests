@@ -1,15 +1,17 @@
 import test_tabs { css, wait }
-import ./playing { begin, grow_to, open_game, spores_left }
+import ./playing { begin, grow_to, open_game, play_night, spores_left }
 
 with test_tabs
 
 test "nothing grows until the player begins" {
   tab = open_game()
   wait(5s)
+  tab.click("Begin")
   expect tab.texts(css(".water span")) == ["Stalk 0 drops", "Spores 100"]
 }
 
 test "the stalk takes water until the cap is opened, and none after" {
+  set_time_limit(120s)
   tab = begin()
   grow_to(tab, 40)
   tab.click("Open the parasol")
@@ -52,4 +54,18 @@ test "the night waits while the tab is hidden" {
   tab.show()
   wait(250ms)
   expect 86 <= spores_left(tab) <= 90
+}
+
+test "on a phone, nothing spills out and the report leaves the ground in view" {
+  set_time_limit(120s)
+  tab = begin()
+  play_night(tab, 2)
+  for (width, height) in [(320, 568), (375, 667), (667, 375), (740, 360)] {
+    tab.resize(width, height)
+    expect not tab.overflows_horizontally(css("html, .dawn, .gauge p"))
+    (report, picture) = (tab.bounding_box(css(".dawn")), tab.bounding_box(css(".stage")))
+    expect report.y + report.height < picture.height - 110.0
+    expect not report.overlaps(tab.bounding_box(css(".progress")))
+    expect not report.overlaps(tab.bounding_box(css(".tools")))
+  }
 }

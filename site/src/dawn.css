@@ -26,3 +26,13 @@ dd { margin: 0; color: var(--cream); font-size: 1.15rem; font-weight: 700; line-
   h2 { font-size: 1.15rem }
   dl { gap: 0.4rem }
 }
+
+/* A phone on its side has little sky, so the report shrinks and moves up beside the distance. */
+@media (max-height: 30rem) and (min-width: 38rem) {
+  .dawn { flex-direction: column; gap: 0.1rem; width: auto; margin: -3rem 0 0 5rem; padding: 0.4rem 0.8rem }
+  h2 { font-size: 1.05rem }
+  .landed { display: none }
+  dl { gap: 0.6rem; margin-top: 0.2rem }
+  dl > div { flex-direction: row; align-items: baseline; gap: 0.3rem }
+  dd { font-size: 0.875rem }
+}

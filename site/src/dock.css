@@ -8,21 +8,6 @@
   padding: 0 1.25rem 1.1rem;
 }
 
-.main-button {
-  width: 15rem;
-  height: 3.25rem;
-  border: 0;
-  border-radius: 2rem;
-  background: var(--gold);
-  box-shadow: 0 0 2rem #ffd47933;
-  color: #2a1c0c;
-  font: 600 1.25rem var(--font-heading);
-  opacity: 1;
-  touch-action: manipulation;
-}
-
-.main-button[aria-disabled="true"] { background: #ffffff12; box-shadow: none; color: var(--faded) }
-
 .gauge p {
   display: flex;
   justify-content: space-between;

@@ -23,7 +23,13 @@ view MainButton() {
     (_, :settled) => if game.journey.is_over() { "See the journey" } else { "Next night" }
   }
 
-  <button class="main-button" autofocus aria-disabled={@is_waiting} on.click={game.press()}>
+  <button
+    id="main-button"
+    class="main-button"
+    autofocus
+    aria-disabled={@is_waiting}
+    on.click={game.press()}
+  >
     {@label}
   </button>
 }

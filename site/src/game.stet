@@ -9,6 +9,7 @@ const longest_frame = 250
 pub type Screen = cover | meadow | ending
 
 pub var screen = Screen.cover
+pub var is_paused = false
 pub var journey = Journey(Meadow(meadows.requested()))
 
 pub live stage = @journey.tonight.stage()
@@ -22,6 +23,8 @@ pub fn press() {
     :ending => return
   }
 }
+
+pub fn set_paused(is_now_paused: Bool) { @is_paused = is_now_paused }
 
 pub fn try_again() {
   @journey = Journey(@journey.meadow)
@@ -40,7 +43,7 @@ task record_distance {
 }
 
 task pass_time {
-  run while @screen == :meadow
+  run while @screen == :meadow and not @is_paused
 
   var last_frame = (await Window.next_frame()).round()
   loop {

@@ -8,3 +8,7 @@ rect { fill: #8e88bd }
 
 p { display: flex; justify-content: space-between; margin: 0; color: var(--faded); font-size: 0.75rem; line-height: 1.1 }
 b { color: var(--gold); font-weight: 400 }
+
+@media (max-height: 37rem) and (max-width: 44rem), (max-height: 30rem) {
+  svg, p { display: none }
+}

@@ -2,9 +2,9 @@
 import browser
 import ./game
 import ./paint/brush { Pen }
-import ./paint/camera { Camera }
 import ./paint/framing { frame, glide }
 import ./rules/curves { mix }
+import ./paint/poster { paint_poster, poster_journey }
 import ./paint/scene { paint_scene }
 
 pub view Stage() {
@@ -19,22 +19,27 @@ pub view Stage() {
 
 fn animate(canvas: HTMLCanvasElement) {
   pen = canvas.get_context("2d", alpha: false) else return
-  var camera = frame_for(canvas, pen), twilight = 1.0, last_frame = 0.0
+  posed = poster_journey()
+  var camera = frame(game.journey, 1.0, 1.0), twilight = 1.0, last_frame = -F64.infinity()
   loop {
-    now = await Window.next_frame()
-    seconds = (now - last_frame) / 1000.0
+    now = (await Window.next_frame()) / 1000.0
+    (width, height) = fit(canvas, pen)
+    camera = glide(camera, frame(game.journey, width, height), easing(3.2, now - last_frame))
+    if game.screen == :cover {
+      paint_poster(pen, width, height, posed, now)
+    } else {
+      goal = if game.stage == :settled { 1.0 } else { 0.0 }
+      twilight = mix(twilight, goal, easing(1.1, now - last_frame))
+      paint_scene(pen, camera, game.journey, twilight, now)
+    }
+
     last_frame = now
-    camera = glide(camera, frame_for(canvas, pen), 1.0 - (-3.2 * seconds).exp())
-    is_dawn = game.stage == :settled
-    twilight = mix(twilight, if is_dawn { 1.0 } else { 0.0 }, 1.0 - (-1.1 * seconds).exp())
-    paint_scene(pen, camera, game.journey, twilight, now / 1000.0)
   }
 }
 
-fn frame_for(canvas: HTMLCanvasElement, pen: Pen) -> Camera {
-  (width, height) = fit(canvas, pen)
-  frame(game.journey, width, height)
-}
+// The share of the way to its goal that something goes in this time. In the first frame, which
+// comes after an endless wait, it goes all the way.
+fn easing(rate: F64, seconds: F64) -> F64 { 1.0 - (-rate * seconds).exp() }
 
 // Gives the canvas as many pixels as it covers on the screen, and returns its size in CSS pixels.
 fn fit(canvas: HTMLCanvasElement, pen: Pen) -> (F64, F64) {

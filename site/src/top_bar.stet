@@ -1,23 +1,49 @@
-// How far the journey has got.
+// How far the journey has got, and the buttons that aren't part of the game.
+import icons { Icon }
 import ./game
 import ./meadows
 import ./rules/journey { most_nights }
 import ./words
 
 pub view TopBar() {
-  live night_number = game.journey.night_number()
-  live meadow_number = game.journey.meadow.number
-
   <header>
     <div>
       <div class="progress">
-        <p>"Night {@night_number} of {most_nights}"</p>
+        <p>"Night {game.journey.night_number()} of {most_nights}"</p>
         <p class="distance">{words.meters(game.journey.distance())}</p>
       </div>
-      <p class="meadow">
-        "Meadow {@meadow_number}"
-        if meadows.best(@meadow_number) is some(best) { ", best {words.meters(best)}" }
-      </p>
+      <MeadowName/>
+    </div>
+    <div class="tools">
+      <Tool label="Pause and help" keys="P" on.use={game.set_paused(true)}>
+        <Icon name={icons.pause}/>
+      </Tool>
     </div>
   </header>
+}
+
+pub view MeadowName() {
+  live number = game.journey.meadow.number
+
+  <p class="meadow">
+    "Meadow {@number}"
+    if meadows.best(@number) is some(best) { ", best {words.meters(best)}" }
+  </p>
+}
+
+// Space works this button while it has the focus, so it hands the focus back once it's been used.
+view Tool(label: Str, keys: Str, children: view(), on.use) {
+  <button
+    class="ghost icon"
+    aria-label={label}
+    data-tip={label}
+    data-tip-keys={keys}
+    on.keydown.space={event.stop_propagation()}
+    on.click={
+      Window.focus("main-button")
+      on.use()
+    }
+  >
+    children()
+  </button>
 }

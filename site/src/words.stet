@@ -35,7 +35,7 @@ pub fn advice(journey: Journey) -> Text {
   }
 
   if F64(night.height()) < journey.meadow.grass_at(F64(night.site.origin)) {
-    return "The air is still down here. Rise above the grass."
+    return "The wind is weak down here. Rise above the grass."
   }
 
   "Clear of the grass. The cap is slow, so open a second before a gust."

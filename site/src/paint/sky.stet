@@ -64,7 +64,7 @@ fn paint_stars(pen: Pen, camera: Camera, brightness: F64, seconds: F64) {
 // `fullness` is 0 for a new moon, and 1 for a full one. The rest is in pixels.
 pub fn paint_moon(pen: Pen, x: F64, y: F64, radius: F64, fullness: F64) {
   glow(pen, x, y, radius * 6.0, silver, mix(0.1, 0.3, fullness))
-  pen.fill_style = silver.css(0.07)
+  pen.fill_style = "#39426ee6"
   dot(pen, x, y, radius)
   bulge = 2.0 * fullness - 1.0
   pen.fill_style = "#fbf5dc"

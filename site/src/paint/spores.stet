@@ -23,7 +23,7 @@ pub fn paint_spores(pen: Pen, camera: Camera, meadow: Meadow, night: Night) {
   }
 }
 
-fn paint_flying(pen: Pen, spore: Spore, clock: Int, pixel: F64) {
+pub fn paint_flying(pen: Pen, spore: Spore, clock: Int, pixel: F64) {
   pen.stroke_style = gold.css(0.22)
   pen.line_width = 1.2 * pixel
   pen.begin_path()

@@ -1,0 +1,16 @@
+// The words on the title screen.
+import ./game
+import ./top_bar { MeadowName }
+
+pub view Cover() {
+  <div class="cover">
+    <h1>"When to Open the Parasol"</h1>
+    <p>
+      "A mushroom has one night’s water for its stalk and its spores. "
+      "Rise above the grass, watch for a gust, and press to open. "
+      "The farthest spore to find damp soil is tomorrow’s mushroom."
+    </p>
+    <button id="main-button" class="main-button" autofocus on.click={game.press()}>"Begin"</button>
+    <MeadowName/>
+  </div>
+}

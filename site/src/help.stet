@@ -1,0 +1,59 @@
+// The keys, and the dialog that explains the game while it's paused.
+import widgets/dialog
+import widgets/shortcuts
+import ./game
+
+type Shortcut = press | help
+
+const commands: List<shortcuts.Command<Shortcut>> = [
+  shortcuts.Command { id: :press, label: "Open the parasol, or go on", keys: "space" },
+  shortcuts.Command { id: :help, label: "Pause, and show this help", keys: "p" },
+]
+
+var listener = shortcuts.Listener()
+
+pub fn hear_key(event: KeyEvent) {
+  if game.screen == :ending { return }
+
+  // A key that's held down would skip the dawn, and then open the next cap at its lowest.
+  if event.repeat and event.key is " " | "Enter" { return event.prevent_default() }
+  shortcut = @listener.press(event, commands) else return
+  match shortcut {
+    :press => game.press()
+    :help => game.set_paused(true)
+  }
+}
+
+// The focus would otherwise go back to the pause button, where Space would only pause again.
+fn resume() {
+  game.set_paused(false)
+  Window.focus("main-button")
+}
+
+pub view Help() {
+  <dialog.Dialog aria-label="How to play" on.close={resume()}>
+    <div class="stack">
+      <h2>"How to play"</h2>
+      <p>"Send your line of mushrooms as far across the meadow as you can in seven nights."</p>
+      <ul>
+        <li>
+          <b>"Water. "</b>"Each of a night’s 100 drops makes either 3 mm of stalk or one spore."
+        </li>
+        <li>
+          <b>"Grass. "</b>
+          "The wind dies away below its tips, and tall grass downwind catches low spores."
+        </li>
+        <li>
+          <b>"Gusts. "</b>
+          "They roll in from the left, and are on the map four seconds early. The cap is slow, so open ahead of one."
+        </li>
+        <li>
+          <b>"Damp soil. "</b>
+          "It’s the green moss, and it gets scarcer. If no spore finds any, the journey ends."
+        </li>
+      </ul>
+      <shortcuts.Sheet commands={commands}/>
+      <button class="primary" on.click={resume()}>"Back to the meadow"</button>
+    </div>
+  </dialog.Dialog>
+}

@@ -1,0 +1,38 @@
+import test_tabs { css, wait }
+import ./playing { begin, grow_to, open_game, spores_left }
+
+with test_tabs
+
+test "Space begins and opens the cap, but a held key does neither twice" {
+  set_time_limit(120s)
+  for key in ["space", "enter"] {
+    tab = open_game()
+    tab.key_down(key)
+    grow_to(tab, 3)
+    tab.key_repeat(key)
+    tab.key_up(key)
+    grow_to(tab, 6)
+    tab.press("space")
+    wait(1s)
+    expect spores_left(tab) == 94
+    tab.close()
+  }
+}
+
+test "the help pauses the night, and Space opens the cap again afterward" {
+  set_time_limit(120s)
+  tab = begin()
+  grow_to(tab, 5)
+  tab.click("Pause and help")
+  wait(3s)
+  expect tab.is_visible(css("dialog"))
+  tab.press("space")
+  expect spores_left(tab) == 95 and tab.is_visible("Open the parasol")
+
+  grow_to(tab, 8)
+  tab.press("p")
+  wait(3s)
+  tab.press("escape")
+  tab.press("space")
+  expect spores_left(tab) == 92 and tab.is_visible("Drifting…")
+}
