@@ -6,12 +6,13 @@ import ./dock { Dock }
 import ./ending { Ending }
 import ./game
 import ./help { Help }
+import ./sound
 import ./stage { Stage }
 import ./top_bar { TopBar }
 import ./words
 
 view Page() {
-  <main class="dark" on.keydown={help.hear_key(event)}>
+  <main class="dark" on.keydown={sound.wake(); help.hear_key(event)} on.pointerup={sound.wake()}>
     if game.screen == :ending { <Ending/> } else { <Play/> }
     if game.is_paused { <Help/> }
     <tooltips.Tooltips/>

@@ -2,12 +2,14 @@
 import widgets/dialog
 import widgets/shortcuts
 import ./game
+import ./sound
 
-type Shortcut = press | help
+type Shortcut = press | help | sound
 
 const commands: List<shortcuts.Command<Shortcut>> = [
   shortcuts.Command { id: :press, label: "Open the parasol, or go on", keys: "space" },
   shortcuts.Command { id: :help, label: "Pause, and show this help", keys: "p" },
+  shortcuts.Command { id: :sound, label: "Mute or unmute", keys: "m" },
 ]
 
 var listener = shortcuts.Listener()
@@ -21,6 +23,7 @@ pub fn hear_key(event: KeyEvent) {
   match shortcut {
     :press => game.press()
     :help => game.set_paused(true)
+    :sound => sound.toggle()
   }
 }
 

@@ -3,6 +3,7 @@ import icons { Icon }
 import ./game
 import ./meadows
 import ./rules/journey { most_nights }
+import ./sound
 import ./words
 
 pub view TopBar() {
@@ -15,6 +16,9 @@ pub view TopBar() {
       <MeadowName/>
     </div>
     <div class="tools">
+      <Tool label={if sound.is_on { "Mute" } else { "Unmute" }} keys="M" on.use={sound.toggle()}>
+        <Icon name={if sound.is_on { icons.volume_2 } else { icons.volume_x }}/>
+      </Tool>
       <Tool label="Pause and help" keys="P" on.use={game.set_paused(true)}>
         <Icon name={icons.pause}/>
       </Tool>
