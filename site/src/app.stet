@@ -12,7 +12,14 @@ import ./top_bar { TopBar }
 import ./words
 
 view Page() {
-  <main class="dark" on.keydown={sound.wake(); help.hear_key(event)} on.pointerup={sound.wake()}>
+  <main
+    class="dark"
+    on.keydown={
+      sound.wake()
+      help.hear_key(event)
+    }
+    on.pointerup={sound.wake()}
+  >
     if game.screen == :ending { <Ending/> } else { <Play/> }
     if game.is_paused { <Help/> }
     <tooltips.Tooltips/>

@@ -41,7 +41,10 @@ pub view Ending() {
       <button on.click={game.try_another_meadow()}>
         <Icon name={icons.shuffle}/>"Another meadow"
       </button>
-      <button on.click={panorama_view.save_panorama(@meadow_number)}>
+      <button
+        aria-busy={panorama_view.save_panorama.running}
+        on.click={panorama_view.save_panorama(@meadow_number)}
+      >
         <Icon name={icons.download}/>"Save the panorama"
       </button>
       <button on.click={copy_challenge()}><Icon name={icons.link}/>"Copy a challenge"</button>

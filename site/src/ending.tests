@@ -1,7 +1,16 @@
-import test_tabs { becomes_true, css, wait }
+import test_tabs { BrowserTab, css, wait }
 import ./playing { begin, finish_short_journey, play_night }
 
 with test_tabs
+
+// The places at which the panorama has a stalk. It's 460 units high, with the ground at 360, and
+// has 0.52 units to a millimeter from 700 mm upwind.
+fn stalks_among(tab: BrowserTab, places: [Int]) -> List<Int> {
+  unit = tab.bounding_box(css("#panorama")).height / 460.0
+  places.filter(
+    place => tab.color_at(css("#panorama"), F64(place + 700) * 0.52 * unit, 345.0 * unit).r > 130
+  )
+}
 
 test "seven nights end in a panorama" {
   set_time_limit(10m)
@@ -24,9 +33,22 @@ test "seven nights end in a panorama" {
     "Night 7 20 80 4 46 0 30 0.66 m",
   ]
 
+  // Each mushroom stands at the running total of those distances, and there are none between.
+  tab.press_in(css(".zoomable-frame"), "0")
+  tab.resize(4_000, 600)
   wait(1s)
+  expect stalks_among(tab, [0, 600, 1_247, 2_640, 4_000, 5_956, 9_395, 10_091, 14_036, 15_500])
+    == [0, 1_247, 2_640, 5_956, 9_395, 10_091, 14_036]
+
   tab.click("Save the panorama")
-  expect becomes_true(10s, () => tab.downloads().size == 1)
+
+  // The browser encodes the picture in real time, which the test's clock doesn't wait for.
+  for _ in 0..5_000 {
+    if not tab.downloads().is_empty() { break }
+    wait(250ms)
+  }
+
+  expect tab.downloads().size == 1
   picture = tab.downloads()[0]
   expect picture.name == "parasol-meadow-1.png" and picture.body[1..4] == "PNG".bytes
 
