@@ -31,9 +31,20 @@ fn dusk(meadow: Meadow, nights_before: Int, origin: Int) -> Night {
   Night(Site { origin, wind: Wind(seed), seed })
 }
 
-pub fn Journey.advance(edit self, elapsed: u16) { @tonight.advance(elapsed) }
+pub fn Journey.advance(edit self, elapsed: u16) {
+  claim @tonight.stalk_water >= old @tonight.stalk_water
 
-pub fn Journey.open_cap(edit self) { @tonight.open(@meadow) }
+  @tonight.advance(elapsed)
+}
+
+pub fn Journey.open_cap(edit self) {
+  // A press on a rising mushroom is never lost, and turns all the water that's left into spores.
+  claim if old @tonight.stage() == :rising {
+    @tonight.spores.size == 100 - old @tonight.stalk_water
+  }
+
+  @tonight.open(@meadow)
+}
 
 // Where the next mushroom would grow, going by the spores of this night that have landed so far.
 pub fn heir_of(meadow: Meadow, night: Night) -> Int? { farthest_on_damp(meadow, night.landed()) }

@@ -11,7 +11,7 @@ const gust_ms_per_mm = 2
 // How far upwind a gust comes into sight.
 pub const lookout_distance = warning_time / gust_ms_per_mm
 
-// The last spore is down by this time, however late the cap opens.
+// No more gusts arrive after this time, when the night is long over.
 const calm_time = 32_000
 
 pub data Gust { key arrives_at: Int, length: Int, strength: Int }
@@ -62,4 +62,10 @@ pub proof fn no_gust_comes_unseen(wind: Wind, gust: Gust, distance: Size, time: 
   require wind.gusts.has(gust) and gust.push(distance, time) != 0
   require time - 4_000 <= earlier <= time
   claim earlier >= 0 and wind.in_sight(earlier).has(gust)
+}
+
+// Nothing but those gusts changes the wind, so an empty map promises four seconds of plain breeze.
+pub proof fn an_empty_map_means_calm(wind: Wind, distance: Size, time: Int, earlier: Int) {
+  require wind.in_sight(earlier).is_empty() and earlier <= time <= earlier + 4_000
+  claim wind.speed_at(distance, time) == wind.breeze
 }
