@@ -1,5 +1,8 @@
 import test_tabs { BrowserTab, TestColor, css, wait }
-import ./playing { begin, grow_to, open_game }
+import ./paint/camera { Camera }
+import ./playing { begin, grow_to, open_game, play_night }
+import ./rules/journey { Journey }
+import ./rules/meadow { Meadow }
 
 with test_tabs
 
@@ -41,6 +44,37 @@ test "a gust shows in the grass upwind before it reaches the mushroom" {
   wait(3s)
   expect silveriness(tab, -700) > upwind + 20
   expect silveriness(tab, 200) < downwind + 10
+}
+
+// Whether anything gold is drawn at a place, within seven pixels above a level on the canvas.
+fn has_gold(tab: BrowserTab, camera: Camera, place: F64, level: F64) -> Bool {
+  colors = List.filled_by(8, up => tab.color_at(css(".stage"), camera.x_of(place), level - F64(up)))
+  colors.any(color => color.r > 200 and is_warm(color))
+}
+
+test "spores and the flag are drawn where they landed, and the next night's gusts come there" {
+  set_time_limit(4m)
+  tab = begin()
+  play_night(tab, 64)
+  wait(3s)
+
+  var journey = Journey(Meadow(1))
+  journey.advance(1_500 + 64 * 130)
+  journey.open_cap()
+  journey.advance(30_000)
+  canvas = tab.bounding_box(css(".stage"))
+  camera = frame(journey, canvas.width, canvas.height)
+  expect has_gold(tab, camera, 1_120.0, camera.ground)
+  expect not has_gold(tab, camera, 1_300.0, camera.ground)
+  expect has_gold(tab, camera, 3_249.0, camera.ground - 44.0)
+  expect not has_gold(tab, camera, 1_300.0, camera.ground - 14.0)
+
+  tab.click("Next night")
+  journey.go_on()
+  wait(2s)
+  calm = silveriness(tab, -700)
+  wait(Duration.from_ms(journey.tonight.site.wind.gusts[0].arrives_at - 2_100))
+  expect silveriness(tab, -700) > calm + 15
 }
 
 test "nothing that a person does at random breaks the page" {
