@@ -95,7 +95,13 @@ pub fn Night.open(edit self, meadow: Meadow) {
 }
 
 // Where every spore comes down, including those that are still in the air.
-pub fn Night.places(self) -> List<Int> { @spores.map(spore => spore.place) }
+pub fn Night.places(self) -> List<Int> {
+  // The journey's claims are worded with this list, so it mustn't drop or move a spore.
+  claim result.size == @spores.size
+  claim every i in 0..result.size { result[i] == @spores[i].place }
+
+  @spores.map(spore => spore.place)
+}
 
 // Where spores have come down so far.
 pub fn Night.landed(self) -> List<Int> {
