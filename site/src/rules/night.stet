@@ -107,6 +107,12 @@ pub fn Night.places(self) -> List<Int> {
 pub fn Night.landed(self) -> List<Int> {
   claim result.size == @spores.count(spore => spore.lands_at <= @clock)
 
+  // At any moment, a place is listed once for each spore that's down on it.
+  claim every place: Int {
+    result.count(listed => listed == place)
+      == @spores.count(spore => spore.lands_at <= @clock and spore.place == place)
+  }
+
   // The night doesn't end with a spore in the air.
   claim if @stage() == :settled { result == @places() and result.size + @stalk_water == 100 }
 

@@ -37,3 +37,19 @@ test "a mushroom that's never opened spends everything on its stalk" {
   night.advance(2_400)
   expect night.stage() == :settled and night.spores.is_empty()
 }
+
+test "a spore is counted from the millisecond that it lands, and at its own place" {
+  var night = night_at(1_500 + 96 * 130)
+  night.open(Meadow(3))
+  var down = List<Int>()
+  for spore in night.spores.sorted_by(spore => spore.lands_at) {
+    night.advance(u16(spore.lands_at - 1 - night.clock))
+    expect night.landed().sorted() == down.sorted() and night.stage() == :drifting
+    night.advance(1)
+    down.push(spore.place)
+    expect night.landed().sorted() == down.sorted()
+  }
+
+  // They didn't land in the order that they're kept in.
+  expect down.size == 4 and down != night.places() and night.stage() == :settled
+}
