@@ -1,6 +1,6 @@
 // A line of mushrooms across a meadow, one each night.
 import ./census { farthest_on_damp, is_farthest_on_damp }
-import ./flight { Site }
+import ./flight { Site, Spore }
 import ./meadow { Meadow }
 import ./night { Night }
 import ./wind { Wind }
@@ -13,9 +13,19 @@ pub type Journey {
   pub readonly tonight: Night,
 }
   claim @past.size < most_nights
+  // The first mushroom stands at 0, so a place is also a distance from the start.
+  claim (if @past.is_empty() { @tonight.site.origin } else { @past[0].site.origin }) == 0
   // Every mushroom after the first grew from its parent's farthest spore on damp soil.
   claim every i in 1..@past.size { is_heir(@meadow, @past[i - 1], @past[i].site.origin) }
   claim if @past.last() is some(parent) { is_heir(@meadow, parent, @tonight.site.origin) }
+  // So no earlier spore is on damp soil beyond tonight's mushroom.
+  claim every night in @past {
+    every spore in night.spores {
+      @meadow.ground_at(spore.place) != :damp or spore.place <= @tonight.site.origin
+    }
+  }
+  // Nothing takes back a distance that has been won.
+  claim every method { @distance() >= old @distance() }
 
 spec fn is_heir(meadow: Meadow, parent: Night, place: Int) -> Bool {
   is_farthest_on_damp(meadow, parent.places(), place)
@@ -47,12 +57,46 @@ pub fn Journey.open_cap(edit self) {
 }
 
 // Where the next mushroom would grow, going by the spores of this night that have landed so far.
-pub fn heir_of(meadow: Meadow, night: Night) -> Int? { farthest_on_damp(meadow, night.landed()) }
+pub fn heir_of(meadow: Meadow, night: Night) -> Int? {
+  claim is_farthest_rooted(meadow, night, result)
 
-pub fn Journey.heir(self) -> Int? { heir_of(@meadow, @tonight) }
+  farthest_on_damp(meadow, night.landed())
+}
 
-// How far the line has got, in millimeters.
-pub fn Journey.distance(self) -> Int { @heir() else @tonight.site.origin }
+spec fn has_rooted(meadow: Meadow, night: Night, spore: Spore) -> Bool {
+  spore.lands_at <= night.clock and meadow.ground_at(spore.place) == :damp
+}
+
+// Whether `farthest` is the place of the farthest spore that has rooted, or none if none has.
+spec fn is_farthest_rooted(meadow: Meadow, night: Night, farthest: Int?) -> Bool {
+  place = farthest else return every spore in night.spores { not has_rooted(meadow, night, spore) }
+  (any spore in night.spores { has_rooted(meadow, night, spore) and spore.place == place })
+    and every spore in night.spores { not has_rooted(meadow, night, spore) or spore.place <= place }
+}
+
+pub fn Journey.heir(self) -> Int? {
+  claim is_farthest_rooted(@meadow, @tonight, result)
+
+  heir_of(@meadow, @tonight)
+}
+
+// How far the line has got, in millimeters. This is the score.
+pub fn Journey.distance(self) -> Int {
+  claim if any spore in @tonight.spores { has_rooted(@meadow, @tonight, spore) } {
+    is_farthest_rooted(@meadow, @tonight, result)
+  } else {
+    result == @tonight.site.origin
+  }
+
+  @heir() else @tonight.site.origin
+}
+
+// Nobody is short-changed: no spore of any night has rooted beyond the score.
+pub proof fn no_spore_beats_the_score(journey: Journey, index: Size, spore: Spore) {
+  require index < journey.nights().size and journey.nights()[index].spores.has(spore)
+  require has_rooted(journey.meadow, journey.nights()[index], spore)
+  claim spore.place <= journey.distance()
+}
 
 pub fn Journey.night_number(self) -> Int { @past.size + 1 }
 

@@ -37,6 +37,30 @@ test "the next night can't start while a spore is in the air" {
   expect journey.night_number() == 1 and not journey.is_over()
 }
 
+test "the score follows each spore that roots, up to the seventh night's last" {
+  var journey = Journey(Meadow(1)), score = 0
+  for drops in [17, 79, 24, 68, 49, 58, 20] {
+    journey.go_on()
+    journey.advance(u16(time_after(drops)))
+    journey.open_cap()
+    while journey.tonight.stage() != :settled {
+      journey.advance(250)
+      for spore in journey.tonight.spores {
+        is_down = spore.lands_at <= journey.tonight.clock
+        if is_down and journey.meadow.ground_at(spore.place) == :damp {
+          score = max(score, spore.place)
+        }
+      }
+
+      expect journey.distance() == score
+    }
+  }
+
+  // The last heir is beyond its parent, and short of a spore that missed the damp soil.
+  expect journey.is_over() and journey.night_number() == 7
+  expect journey.tonight.site.origin < score < (journey.tonight.places().max() else 0)
+}
+
 test "every spore lands inside the meadow, within 20 seconds" (
   number: MeadowNumber,
   choices: List<Drops>,

@@ -45,6 +45,8 @@ pub type Night {
 }
   // Each drop goes to the stalk or to a spore, and never to both.
   claim if @is_open { @stalk_water + @spores.size == 100 } else { @spores.is_empty() }
+  // No spore lands upwind.
+  claim every spore in @spores { spore.place >= @site.origin }
 
 pub fn Night.new(site: Site) -> Night { Night { site } }
 
