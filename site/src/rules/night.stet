@@ -47,10 +47,25 @@ pub type Night {
   claim if @is_open { @stalk_water + @spores.size == 100 } else { @spores.is_empty() }
   // No spore lands upwind.
   claim every spore in @spores { spore.place >= @site.origin }
+  // Until the cap opens, the stalk drinks a drop every 130 ms, however the frames fall.
+  claim if not @is_open { @stalk_water == max(@clock - 1_500, 0) / 130 }
+  // The stalk never gives water back, and once the cap is open nothing can be traded.
+  claim every method { @stalk_water >= old @stalk_water }
+  claim every method {
+    if old @is_open { identical(self, Night { ..old self, clock: @clock }) }
+  }
+  // The wind stays as it was forecast.
+  claim every method { identical(@site, old @site) and @clock >= old @clock }
 
 pub fn Night.new(site: Site) -> Night { Night { site } }
 
 pub fn Night.stage(self) -> Stage {
+  // The claims about a press and about dawn are worded with these two stages.
+  claim (result == :rising) == (not @is_open and @clock >= 1_500)
+  spec is_fully_open = @is_open and @clock >= 1_500 + 130 * @stalk_water + 2_400
+  claim (result == :settled)
+    == (is_fully_open and every spore in @spores { spore.lands_at <= @clock })
+
   if not @is_open {
     return if @clock < sprouting_time { :sprouting } else { :rising }
   }
@@ -60,7 +75,11 @@ pub fn Night.stage(self) -> Stage {
   if is_over { :settled } else { :drifting }
 }
 
-pub fn Night.height(self) -> Int { height_after(@stalk_water) }
+pub fn Night.height(self) -> Int {
+  claim result == 90 + 3 * @stalk_water
+
+  height_after(@stalk_water)
+}
 
 // When the stalk had its latest drop, which is also when an open cap began to open.
 pub fn Night.last_drop_at(self) -> Int { time_after(@stalk_water) }
@@ -70,15 +89,11 @@ pub fn Night.spore_water(self) -> Int { night_water - @stalk_water }
 
 // Lets time pass. A stalk that has drunk all the water stops, and its cap opens empty.
 pub fn Night.advance(edit self, elapsed: u16) {
-  claim identical(@site, old @site) and @clock == old @clock + elapsed
+  claim @clock == old @clock + elapsed
 
-  // The stalk never gives water back.
-  claim @stalk_water >= old @stalk_water
-
-  // It keeps growing until the cap opens, and after that nothing can be traded.
+  // The cap opens by itself only when the water has had time to run out.
   claim if not old @is_open { @is_open == (@stalk_water == 100) }
-  claim if not @is_open { @clock < time_after(@stalk_water) + time_per_drop }
-  claim if old @is_open { identical(self, Night { ..old self, clock: @clock }) }
+  claim if not old @is_open { @is_open == (@clock >= 1_500 + 130 * 100) }
 
   @clock += elapsed
   if @is_open { return }
@@ -88,7 +103,7 @@ pub fn Night.advance(edit self, elapsed: u16) {
 
 // Opens the cap if the mushroom is rising, and otherwise does nothing.
 pub fn Night.open(edit self, meadow: Meadow) {
-  claim identical(@site, old @site) and @stalk_water == old @stalk_water
+  claim @clock == old @clock and @stalk_water == old @stalk_water
   claim if old @stage() == :rising { @is_open } else { identical(self, old self) }
 
   if @stage() != :rising { return }
