@@ -24,14 +24,36 @@ pub type Journey {
       @meadow.ground_at(spore.place) != :damp or spore.place <= @tonight.site.origin
     }
   }
-  // Nothing takes back a distance that has been won.
+  // No night is left with a spore in the air.
+  claim every night in @past { night.stage() == :settled }
+  // Nothing changes the meadow or an earlier night, or takes back a distance that has been won.
+  claim every method { identical(@meadow, old @meadow) }
+  claim every method {
+    identical(@past, old @past) or identical(@past, old @past + [old @tonight])
+  }
   claim every method { @distance() >= old @distance() }
+  // Nor can a night be swapped for another, to get its water back or to change its wind.
+  claim every method {
+    if @past.size == old @past.size { is_same_night(old @tonight, @tonight) }
+  }
+
+spec fn is_same_night(earlier: Night, later: Night) -> Bool {
+  identical(later.site, earlier.site)
+    and later.stalk_water >= earlier.stalk_water
+    and (not earlier.is_open or (later.is_open and identical(later.spores, earlier.spores)))
+}
+
+spec fn is_at_dusk(night: Night) -> Bool {
+  night.clock == 0 and night.stalk_water == 0 and not night.is_open
+}
 
 spec fn is_heir(meadow: Meadow, parent: Night, place: Int) -> Bool {
   is_farthest_on_damp(meadow, parent.places(), place)
 }
 
 pub fn Journey.new(meadow: Meadow) -> Journey {
+  claim identical(result.meadow, meadow) and result.past.is_empty() and is_at_dusk(result.tonight)
+
   Journey { meadow, past: [], tonight: dusk(meadow, 0, 0) }
 }
 
@@ -42,15 +64,22 @@ fn dusk(meadow: Meadow, nights_before: Int, origin: Int) -> Night {
 }
 
 pub fn Journey.advance(edit self, elapsed: u16) {
-  claim @tonight.stalk_water >= old @tonight.stalk_water
+  claim @past.size == old @past.size and @tonight.clock == old @tonight.clock + elapsed
+
+  // Only the player opens a cap that has any water left.
+  claim identical(@tonight.spores, old @tonight.spores)
 
   @tonight.advance(elapsed)
 }
 
 pub fn Journey.open_cap(edit self) {
+  claim @past.size == old @past.size and @tonight.clock == old @tonight.clock
+
   // A press on a rising mushroom is never lost, and turns all the water that's left into spores.
   claim if old @tonight.stage() == :rising {
     @tonight.spores.size == 100 - old @tonight.stalk_water
+  } else {
+    identical(self, old self)
   }
 
   @tonight.open(@meadow)
@@ -82,7 +111,7 @@ pub fn Journey.heir(self) -> Int? {
 
 // How far the line has got, in millimeters. This is the score.
 pub fn Journey.distance(self) -> Int {
-  claim if any spore in @tonight.spores { has_rooted(@meadow, @tonight, spore) } {
+  claim if has_heir(@meadow, @tonight) {
     is_farthest_rooted(@meadow, @tonight, result)
   } else {
     result == @tonight.site.origin
@@ -100,16 +129,38 @@ pub proof fn no_spore_beats_the_score(journey: Journey, index: Size, spore: Spor
 
 pub fn Journey.night_number(self) -> Int { @past.size + 1 }
 
-pub fn Journey.nights(self) -> List<Night> { @past + [@tonight] }
+pub fn Journey.nights(self) -> List<Night> {
+  claim identical(result, @past + [@tonight])
+
+  @past + [@tonight]
+}
 
 // Where the spores of all the nights have come down.
-pub fn Journey.landed(self) -> List<Int> { @nights().flat_map(night => night.landed()) }
+pub fn Journey.landed(self) -> List<Int> {
+  claim result == @past.flat_map(night => night.places()) + @tonight.landed()
+
+  // At dawn, there's a spore on the ground for every drop that no stalk has had.
+  claim if @tonight.stage() == :settled {
+    result.size == @nights().sum(night => 100 - night.stalk_water)
+  }
+
+  @nights().flat_map(night => night.landed())
+}
+
+spec fn has_heir(meadow: Meadow, night: Night) -> Bool {
+  any spore in night.spores { has_rooted(meadow, night, spore) }
+}
 
 pub fn Journey.can_go_on(self) -> Bool {
+  claim result == (@tonight.stage() == :settled and @past.size < 6 and has_heir(@meadow, @tonight))
+
   @tonight.stage() == :settled and @heir() is not none and @night_number() < most_nights
 }
 
 pub fn Journey.is_over(self) -> Bool {
+  claim result
+    == (@tonight.stage() == :settled and (@past.size == 6 or not has_heir(@meadow, @tonight)))
+
   // A journey never ends early while any spore has found damp soil, or is on its way to some.
   claim if result and @past.size < 6 {
     every place in @tonight.places() { @meadow.ground_at(place) != :damp }
@@ -121,7 +172,9 @@ pub fn Journey.is_over(self) -> Bool {
 // Starts the next night, if there is one yet.
 pub fn Journey.go_on(edit self) {
   claim if old @can_go_on() { @past.size == old @past.size + 1 } else { identical(self, old self) }
-  claim if old @can_go_on() { identical(@past.last(), some(old @tonight)) }
+  claim if old @can_go_on() {
+    identical(@past.last(), some(old @tonight)) and is_at_dusk(@tonight)
+  }
 
   if not @can_go_on() { return }
   origin = @heir() else panic("a journey that can go on has an heir")
