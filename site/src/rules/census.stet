@@ -37,11 +37,28 @@ pub fn Census.of(meadow: Meadow, places: [Int]) -> Census {
 
 // Each patch that any spores landed on, and how many did.
 pub fn by_patch(meadow: Meadow, places: [Int]) -> List<(Patch, Int)> {
+  claim every (patch, count) in result {
+    meadow.patches.has(patch) and count == number_on(patch, places) and count > 0
+  }
+
+  // No patch that has a spore is left out, and none is listed twice.
+  claim every patch in meadow.patches {
+    number_on(patch, places) == 0 or any (listed, _) in result { listed == patch }
+  }
+
+  claim every later in 0..result.size {
+    every earlier in 0..later { result[earlier].0.to <= result[later].0.from }
+  }
+
   (nearest, farthest) = (places.min() else return [], places.max() else return [])
   meadow.patches
     .filter(patch => patch.to > nearest and patch.from <= farthest)
     .map(patch => (patch, Int(places.count(place => patch.holds(place)))))
     .filter(((_, count)) => count > 0)
+}
+
+pub spec fn number_on(patch: Patch, places: [Int]) -> Int {
+  places.count(place => patch.from <= place < patch.to)
 }
 
 pub fn farthest_on_damp(meadow: Meadow, places: [Int]) -> Int? {

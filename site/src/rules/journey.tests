@@ -1,3 +1,4 @@
+import ./census { by_patch }
 import ./meadow { MeadowNumber }
 import ./night { Drops, height_after, time_after }
 
@@ -61,7 +62,7 @@ test "the score follows each spore that roots, up to the seventh night's last" {
   expect journey.tonight.site.origin < score < (journey.tonight.places().max() else 0)
 }
 
-test "every spore lands inside the meadow, within 20 seconds" (
+test "every spore lands on one of the meadow's patches, within 20 seconds" (
   number: MeadowNumber,
   choices: List<Drops>,
 ) {
@@ -74,6 +75,8 @@ test "every spore lands inside the meadow, within 20 seconds" (
       expect spore.lands_at - spore.released_at < 20_000
     }
 
+    counts = by_patch(journey.meadow, journey.tonight.landed())
+    expect counts.sum(((_, count)) => count) == 100 - stalk_water
     journey.go_on()
   }
 }
