@@ -17,7 +17,14 @@ pub data Site { origin: Int, wind: Wind, seed: Int }
 pub data Point { x: F64, y: F64 }
 
 // A spore's whole flight. `path` has a point for each step, and ends on the ground at `place`.
-pub data Spore { released_at: Int, lands_at: Int, place: Int, path: List<Point> }
+pub type Spore {
+  pub readonly released_at: Int,
+  pub readonly lands_at: Int,
+  pub readonly place: Int,
+  pub readonly path: List<Point>,
+}
+  claim @lands_at == @released_at + (@path.size - 1) * step_time
+  claim identical(@path.last(), some(Point { x: F64(@place), y: 0.0 }))
 
 // What makes one spore fly differently from the next.
 data Build { sink_speed: F64, flutter_rate: F64, flutter_phase: F64 }
@@ -74,6 +81,9 @@ pub fn fly(meadow: Meadow, site: Site, height: Int, opened_at: Int, index: Int) 
 
 // Where the spore is at `time`. That's under the cap before its flight, and on the ground after.
 pub fn Spore.position(self, time: Int) -> Point {
+  // A spore that has landed lies where it's counted.
+  claim if time >= @lands_at { identical(result, Point { x: F64(@place), y: 0.0 }) }
+
   flown = time.clamp(@released_at, @lands_at) - @released_at
   from = @path[flown / step_time]
   to = @path.get(flown / step_time + 1) else return from

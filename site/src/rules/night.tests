@@ -29,6 +29,15 @@ test "forty drops of stalk leave sixty spores, whatever happens next" {
   expect night.height() == 210 and night.landed().size == 60
 }
 
+test "spores leave from the height that the stalk paid for, and only after the press" (time: u16) {
+  var night = night_at(1_500 + time % 13_000)
+  night.open(Meadow(3))
+  expect not night.spores.is_empty()
+  for spore in night.spores {
+    expect spore.position(0).y == F64(night.height()) and spore.released_at > night.clock
+  }
+}
+
 test "a mushroom that's never opened spends everything on its stalk" {
   var night = night_at(14_499)
   expect night.stage() == :rising and night.spore_water() == 1
