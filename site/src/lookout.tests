@@ -1,5 +1,5 @@
 import test_tabs { BrowserTab, becomes_true, css, wait }
-import ./playing { begin }
+import ./playing { Lockstep, begin }
 
 with test_tabs
 
@@ -20,4 +20,45 @@ test "on a phone, a gust is on the map for four seconds before it reaches the mu
   wait(4s)
   expect tab.texts(css(".forecast")) == ["Fresh gust now"]
   expect -150.0 < gap(tab) < 50.0
+}
+
+// The map has each gust that's due within four seconds, at its place and size, and no other.
+fn check_gusts(play: Lockstep) {
+  due = play.journey.tonight.site.wind.gusts.filter(gust => gust.arrives_at - play.clock() <= 4_000)
+  (map, shapes) =
+    (play.tab.bounding_box(css(".lookout svg")), play.tab.bounding_boxes(css(".gust")))
+  expect shapes.size == due.size
+  (mushroom, scale) = (play.tab.bounding_box(css(".stalk")).x, map.width / 8_500.0)
+  for i, gust in due {
+    front = shapes[i].x + shapes[i].width
+    expect front.is_near(mushroom + 0.5 * F64(play.clock() - gust.arrives_at) * scale, 1.0)
+    expect shapes[i].width.is_near(F64(gust.length) * scale, 1.0)
+    expect shapes[i].height.is_near(0.9 * F64(gust.strength) * map.height / 500.0, 1.0)
+
+    // Enough of it is inside the map to be noticed.
+    expect front > map.x + 15.0 and map.y <= shapes[i].y < map.y + map.height - 10.0
+  }
+}
+
+fn watch_gusts_until(edit play: Lockstep, time: Int) {
+  while play.clock() < time {
+    check_gusts(play)
+    play.next_frame()
+  }
+}
+
+test "on a phone, the map has every gust in every frame, on a later night too" {
+  set_time_limit(4m)
+  var play = Lockstep(width: 360, height: 640)
+  watch_gusts_until(edit play, 3_750)
+  play.open_cap()
+
+  // The last of the night's seven gusts arrives at 29,867.
+  watch_gusts_until(edit play, 30_000)
+  expect play.tab.count(css(".gust")) == 7
+
+  play.go_on()
+  watch_gusts_until(edit play, 14_500)
+  expect play.tab.count(css(".gust")) == 4
+  expect play.tab.texts(css(".forecast")) == ["Soft gust in 2 s"]
 }

@@ -1,5 +1,7 @@
 // Steps that the page tests share.
 import test_tabs { BrowserTab, css, open_blank_tab, wait }
+import ./rules/journey { Journey }
+import ./rules/meadow { Meadow }
 
 pub fn open_game(address: Str = "/?meadow=1") -> BrowserTab {
   tab = open_blank_tab()
@@ -48,4 +50,45 @@ pub fn finish_short_journey(tab: BrowserTab) {
   tab.click("Next night")
   wait_for_dawn(tab)
   tab.click("See the journey")
+}
+
+// The page, and a journey that's kept in step with it, so that a test knows to the millisecond what
+// each frame ought to show.
+pub data Lockstep { tab: BrowserTab, journey: Journey }
+
+pub fn Lockstep.new(width: Int = 800, height: Int = 600) -> Lockstep {
+  var play = Lockstep { tab: begin(), journey: Journey(Meadow(1)) }
+  play.tab.resize(width, height)
+  play.sprout()
+  play
+}
+
+// The page's clock moves 250 ms a frame, so it's at exactly 1,500 when the button changes.
+fn Lockstep.sprout(edit self) {
+  while @tab.is_visible("Sprouting…") { wait(250ms) }
+  @journey.advance(1_500)
+}
+
+pub fn Lockstep.clock(self) -> Int { @journey.tonight.clock }
+
+pub fn Lockstep.next_frame(edit self) {
+  wait(250ms)
+  @journey.advance(250)
+}
+
+// Stops at the first frame that's at or after this time of the night.
+pub fn Lockstep.run_to(edit self, time: Int) {
+  while @clock() < time { @next_frame() }
+}
+
+pub fn Lockstep.open_cap(edit self) {
+  @tab.click("Open the parasol")
+  @journey.open_cap()
+  expect spores_left(@tab) == @journey.tonight.spores.size
+}
+
+pub fn Lockstep.go_on(edit self) {
+  @tab.click("Next night")
+  @journey.go_on()
+  @sprout()
 }

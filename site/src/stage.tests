@@ -1,6 +1,6 @@
 import test_tabs { BrowserTab, TestColor, css, wait }
 import ./paint/camera { Camera }
-import ./playing { begin, grow_to, open_game, play_night }
+import ./playing { Lockstep, begin, grow_to, open_game, play_night }
 import ./rules/journey { Journey }
 import ./rules/meadow { Meadow }
 
@@ -44,6 +44,25 @@ test "a gust shows in the grass upwind before it reaches the mushroom" {
   wait(3s)
   expect silveriness(tab, -700) > upwind + 20
   expect silveriness(tab, 200) < downwind + 10
+}
+
+// Whether a bright line crosses the sky above a place. A streak is up to 4 mm thick.
+fn has_streak(tab: BrowserTab, place: Int) -> Bool {
+  reds = List.filled_by(100, i => color_at(tab, place, 270 + 2 * i).r)
+  List.filled_by(96, i => reds[i + 2] - max(reds[i], reds[i + 4])).any(rise => rise > 15)
+}
+
+test "every gust that a rising mushroom can catch shows upwind first, in the grass and the sky" {
+  set_time_limit(4m)
+  var play = Lockstep()
+  for arrives_at in [4_153, 8_060, 11_683] {
+    play.run_to(arrives_at - 1_900)
+    calm = silveriness(play.tab, -700)
+    expect not has_streak(play.tab, -550)
+    play.run_to(arrives_at - 500)
+    expect silveriness(play.tab, -700) > calm + 15
+    expect has_streak(play.tab, -550)
+  }
 }
 
 // Whether anything gold is drawn at a place, within seven pixels above a level on the canvas.
