@@ -6,10 +6,13 @@ import ./dock { Dock }
 import ./ending { Ending }
 import ./game
 import ./help { Help }
+import ./paint/lettering { CanvasLettering, Lettering }
 import ./sound
 import ./stage { Stage }
 import ./top_bar { TopBar }
 import ./words
+
+with Lettering = CanvasLettering {}
 
 view Page() {
   <main

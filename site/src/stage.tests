@@ -88,6 +88,12 @@ test "spores and the flag are drawn where they landed, and the next night's gust
   expect has_gold(tab, camera, 3_249.0, camera.ground - 44.0)
   expect not has_gold(tab, camera, 1_300.0, camera.ground - 14.0)
 
+  // The tests that read the counts paint no text, so this looks for the ink on a green lozenge.
+  // The damp patch from 659 to 840 has nine spores.
+  middle = camera.x_of(749.5)
+  greens = List.filled_by(17, i => tab.color_at(css(".stage"), middle + F64(i - 8), camera.ground + 51.0).g)
+  expect greens[0] > 200 and greens[16] > 200 and greens.any(green => green < 130)
+
   tab.click("Next night")
   journey.go_on()
   wait(2s)

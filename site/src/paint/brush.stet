@@ -3,6 +3,7 @@ import browser
 import math { tau }
 import ./camera { Camera }
 import ./color { Color }
+import ./lettering { Lettering }
 
 pub type Pen = CanvasRenderingContext2D
 
@@ -54,5 +55,5 @@ pub fn label(pen: Pen, text: Str, x: F64, y: F64, ink: Str, paper: Str) {
   pen.round_rect(x - width / 2.0, y - 11.0, width, 22, 11)
   pen.fill()
   pen.fill_style = ink
-  pen.fill_text(text, x, y + 4.5)
+  Lettering.write(pen, text, x, y + 4.5)
 }

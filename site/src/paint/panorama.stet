@@ -5,6 +5,7 @@ import ../words
 import ./air { Air }
 import ./brush { Pen, in_meadow, serif }
 import ./camera { Camera }
+import ./lettering { Lettering }
 import ./scene { paint_generation, paint_land }
 import ./sky { paint_long_sky, paint_moon }
 import ./spores { paint_counts, paint_flag, paint_spores }
@@ -56,10 +57,11 @@ fn paint_captions(pen: Pen, camera: Camera, journey: Journey) {
     paint_moon(pen, x, 40.0, 15.0, F64(i + 1) / F64(most_nights))
     pen.fill_style = "#f7eedb"
     pen.font = "600 19px {serif}"
-    pen.fill_text("Night {i + 1}", x, 82)
+    Lettering.write(pen, "Night {i + 1}", x, 82)
     pen.font = "italic 15px {serif}"
     hop = heir_of(journey.meadow, night).map(heir => words.meters(heir - night.site.origin))
-    pen.fill_text(
+    Lettering.write(
+      pen,
       "{night.spores.size.with_noun("spore", "spores")}, {hop else "none rooted"}",
       x,
       102,
@@ -74,11 +76,12 @@ fn paint_ruler(pen: Pen, camera: Camera, journey: Journey) {
   for meter in 1..=((camera.right() - 100.0) / 1000.0).to_int_clamped() {
     x = camera.x_of(F64(meter) * 1000.0)
     pen.fill_rect(x - 0.5, camera.height - 8.0, 1, 8)
-    pen.fill_text("{meter} m", x, camera.height - 14.0)
+    Lettering.write(pen, "{meter} m", x, camera.height - 14.0)
   }
 
   pen.text_align = :left
-  pen.fill_text(
+  Lettering.write(
+    pen,
     "When to Open the Parasol · Meadow {journey.meadow.number}",
     20,
     camera.height - 14.0,

@@ -1,0 +1,53 @@
+import test_tabs { css }
+import ../playing { Lockstep }
+import ./framing { frame }
+import ./lettering { FakeLettering, Lettering, Writing, check_counts, counts_in, tally }
+
+with test_tabs
+with Lettering = FakeLettering()
+
+// A test's browser paints several times in a frame, and the first comes before the clock has moved.
+fn read_next_frame(edit play: Lockstep) -> List<Writing> {
+  _ = Lettering.collect()
+  play.next_frame()
+  Lettering.collect()
+}
+
+fn expected_counts(play: Lockstep) -> List<Int> {
+  tally(play.journey.meadow, [play.journey.tonight]).map(((_, count)) => count)
+}
+
+// The frame's first picture may have the old counts, and all the others have the new ones.
+fn check_next_frame(edit play: Lockstep) {
+  earlier = expected_counts(play)
+  var counts = counts_in(read_next_frame(edit play))
+  later = expected_counts(play)
+  expect counts.ends_with(later)
+  while not later.is_empty() and counts.ends_with(later) {
+    counts.truncate(counts.size - later.size)
+  }
+
+  expect counts.is_empty() or counts == earlier
+}
+
+test "in every frame, the picture counts just those of tonight's spores that are down" {
+  set_time_limit(4m)
+  var play = Lockstep()
+  for (opened_at, spores, flag) in [(3_750, 83, "1.25 m"), (8_250, 49, "3.33 m")] {
+    if play.journey.can_go_on() { play.go_on() }
+    play.run_to(opened_at)
+    play.open_cap()
+    while play.journey.tonight.stage() != :settled { check_next_frame(edit play) }
+
+    // The camera takes a while to come to rest.
+    play.run_to(play.clock() + 2_500)
+    canvas = play.tab.bounding_box(css(".stage"))
+    camera = frame(play.journey, canvas.width, canvas.height)
+    writings = Set.of(read_next_frame(edit play)).keys()
+    check_counts(writings, camera, tally(play.journey.meadow, [play.journey.tonight]))
+    expect counts_in(writings).sum() == spores
+    expect writings.last()?.text == flag
+    expect play.tab.is_visible("A spore took root {flag} away")
+    expect play.tab.is_visible("{spores} spores landed")
+  }
+}
