@@ -1,5 +1,10 @@
 import test_tabs { BrowserTab, css, wait }
+import ./paint/lettering { FakeLettering, Lettering, Writing, check_counts, counts_in, tally }
+import ./paint/panorama { panorama_camera }
 import ./playing { begin, finish_short_journey, play_night }
+import ./rules/journey { played }
+import ./rules/meadow { Meadow }
+import ./rules/night { Drops }
 
 with test_tabs
 
@@ -12,13 +17,39 @@ fn stalks_among(tab: BrowserTab, places: [Int]) -> List<Int> {
   )
 }
 
-test "seven nights end in a panorama" {
+const seven_stalks: List<Drops> = [17, 79, 24, 68, 49, 58, 20]
+
+fn check_panorama_text(writings: [Writing]) {
+  journey = played(Meadow(1), seven_stalks)
+  camera = panorama_camera(journey)
+  check_counts(writings, camera, tally(journey.meadow, journey.nights()))
+  expect counts_in(writings).sum() == 385
+
+  expect writings.map(writing => writing.text).filter(text => text.contains("spores")) == [
+    "83 spores, 1.25 m",
+    "21 spores, 1.39 m",
+    "76 spores, 3.32 m",
+    "32 spores, 3.44 m",
+    "51 spores, 0.70 m",
+    "42 spores, 3.95 m",
+    "80 spores, 0.66 m",
+  ]
+
+  flags = writings.filter(writing => writing.text == "14.69 m")
+  expect flags.size == 1 and F64(flags[0].x).is_near((14_690.0 + 700.0) * 0.52, 4.0)
+}
+
+test "seven nights end in a panorama" with Lettering = FakeLettering() {
   set_time_limit(10m)
   tab = begin()
-  for i, drops in [17, 79, 24, 68, 49, 58, 20] {
+  for i, drops in seven_stalks {
     play_night(tab, drops)
+    _ = Lettering.collect()
     tab.click(if i < 6 { "Next night" } else { "See the journey" })
   }
+
+  check_panorama_text(Lettering.collect())
+  expect tab.texts(css(".best")) == ["Your best in meadow 1 is 14.69 m."]
 
   // The stalks had 315 of the 700 drops.
   expect tab.texts(css("hgroup > *"))

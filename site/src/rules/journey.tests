@@ -8,6 +8,18 @@ fn play_night(edit journey: Journey, stalk_water: Drops) {
   journey.advance(30_000)
 }
 
+// The journey at its last dawn, after a night for each of these stalks, or fewer if the line ends.
+pub fn played(meadow: Meadow, stalks: [Drops]) -> Journey {
+  var journey = Journey(meadow)
+  for stalk_water in stalks {
+    if journey.is_over() { break }
+    journey.go_on()
+    play_night(edit journey, stalk_water)
+  }
+
+  journey
+}
+
 test "a meadow that's all damp is crossed in seven nights, each from the farthest spore" {
   var journey = Journey(Meadow.of(1, [(:damp, 100_000)]))
   for number in 1..=7 {
