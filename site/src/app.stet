@@ -6,11 +6,16 @@ import ./dock { Dock }
 import ./ending { Ending }
 import ./game
 import ./help { Help }
+import ./meadows
 import ./paint/lettering { CanvasLettering, Lettering }
+import ./rules/journey { Journey }
 import ./sound
 import ./stage { Stage }
 import ./top_bar { TopBar }
 import ./words
+
+// What's offered as a best is always a journey's own score.
+claim before meadows.record(_, distance) { Journey.distance returned distance }
 
 with Lettering = CanvasLettering {}
 
