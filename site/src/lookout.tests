@@ -62,3 +62,27 @@ test "on a phone, the map has every gust in every frame, on a later night too" {
   expect play.tab.count(css(".gust")) == 4
   expect play.tab.texts(css(".forecast")) == ["Soft gust in 2 s"]
 }
+
+test "on a later night, the map has each spore that has left the cap, at its place" {
+  set_time_limit(4m)
+  var play = Lockstep()
+  play.open_cap()
+  play.run_to(8_000)
+  play.go_on()
+  play.open_cap()
+  play.run_to(3_750)
+
+  night = play.journey.tonight
+  shed = night.spores.filter(spore => spore.released_at <= night.clock)
+  expect night.site.origin > 100 and 0 < night.landed().size < shed.size < night.spores.size
+
+  // Each dot is written as "M x y h 1".
+  outline = play.tab.attribute(css(".lookout .spores"), "d") else ""
+  numbers = outline.split(' ').list().filter_map(word => word.to_float())
+  expect numbers.size == 3 * shed.size
+  for i, spore in shed {
+    at = spore.position(night.clock)
+    expect numbers[3 * i].is_near(at.x - F64(night.site.origin), 0.5)
+    expect numbers[3 * i + 1].is_near(-at.y, 0.5)
+  }
+}

@@ -91,7 +91,10 @@ test "spores and the flag are drawn where they landed, and the next night's gust
   // The tests that read the counts paint no text, so this looks for the ink on a green lozenge.
   // The damp patch from 659 to 840 has nine spores.
   middle = camera.x_of(749.5)
-  greens = List.filled_by(17, i => tab.color_at(css(".stage"), middle + F64(i - 8), camera.ground + 51.0).g)
+  greens = List.filled_by(
+    17,
+    i => tab.color_at(css(".stage"), middle + F64(i - 8), camera.ground + 51.0).g,
+  )
   expect greens[0] > 200 and greens[16] > 200 and greens.any(green => green < 130)
 
   tab.click("Next night")
@@ -100,6 +103,36 @@ test "spores and the flag are drawn where they landed, and the next night's gust
   calm = silveriness(tab, -700)
   wait(Duration.from_ms(journey.tonight.site.wind.gusts[0].arrives_at - 2_100))
   expect silveriness(tab, -700) > calm + 15
+}
+
+test "a spore in flight is drawn where it is, and not yet where it will land" {
+  set_time_limit(4m)
+  var play = Lockstep()
+  play.run_to(11_500)
+  play.open_cap()
+  play.run_to(14_000)
+
+  // The night stands still while the camera comes to rest.
+  play.tab.press("p")
+  wait(3s)
+  (night, canvas) = (play.journey.tonight, play.tab.bounding_box(css(".stage")))
+  camera = frame(play.journey, canvas.width, canvas.height)
+  expect night.spores.size == 24 and night.landed().is_empty()
+  for spore in night.spores {
+    at = spore.position(night.clock)
+    expect play.tab.color_at(
+      css(".stage"),
+      camera.x_of(at.x),
+      camera.ground - at.y * camera.scale,
+    ).r > 230
+  }
+
+  bound_for = night.places()
+    .filter(place => play.journey.meadow.ground_at(place) == :damp and F64(place) < camera.right())
+  expect not bound_for.is_empty()
+  for place in bound_for {
+    expect not has_gold(play.tab, camera, F64(place), camera.ground)
+  }
 }
 
 test "nothing that a person does at random breaks the page" {

@@ -12,6 +12,16 @@ test "the forecast counts down to a gust, and then sees it off" {
   expect forecast(wind, wind.gusts[2].arrives_at) == "Strong gust now"
 }
 
+test "in any wind, the forecast never calls it calm with a gust less than four seconds off" (
+  seed: Int,
+  time: u16,
+) {
+  wind = Wind(seed)
+  if forecast(wind, time) == "Light breeze" {
+    for ahead in 0..=4_000 by 100 { expect wind.speed_at(0, Int(time) + ahead) == wind.breeze }
+  }
+}
+
 expect meters(0) == "0.00 m" and meters(3_074) == "3.07 m" and meters(11_995) == "12.00 m"
 
 fn journey_after(drops: u16, meadow: Meadow = Meadow(1)) -> Journey {

@@ -2,7 +2,9 @@
 import browser
 import ./brush { Pen }
 
-pub port Lettering { write(pen: Pen, text: Str, x: F64, y: F64) }
+pub port Lettering {
+  write(pen: Pen, text: Str, x: F64, y: F64)
+}
 
 pub data CanvasLettering {}
 

@@ -10,7 +10,9 @@ pub shared type FakeLettering { writings: List<Writing> = [] }
 pub fn FakeLettering.new() -> FakeLettering { FakeLettering {} }
 
 pub FakeLettering is Lettering {
-  fn write(edit self, pen: Pen, text: Str, x: F64, y: F64) { @writings.push(Writing { text, x: x.to_int_clamped(), y: y.to_int_clamped() }) }
+  fn write(edit self, pen: Pen, text: Str, x: F64, y: F64) {
+    @writings.push(Writing { text, x: x.to_int_clamped(), y: y.to_int_clamped() })
+  }
 }
 
 // What has been written since this was last called.

@@ -20,6 +20,10 @@ fn on_thread(night: Night, thread: Int, step: Int) -> Point {
 }
 
 pub fn paint_roots(pen: Pen, night: Night) {
+  // There's a bead for each drop that's in neither the stalk nor a spore that has left the cap.
+  claim dot.calls.size
+    == 100 - night.stalk_water - night.spores.count(spore => spore.released_at <= night.clock)
+
   pen.stroke_style = "#f3e6c940"
   pen.line_width = 1.1
   pen.begin_path()
