@@ -32,23 +32,63 @@ Where the brief was silent, we decided that:
 
 ## The rules, and how they're checked
 
-| Rule | Proved | Only tested |
-|-|-|-|
-| Water spent on the stalk is never available for spores | Once the cap is open, the stalk's drops and the spores add up to exactly 100. The stalk never gives water back, and neither number changes after opening. A press on a rising mushroom always opens it. | The pace of growth, and the height for each drop. |
-| Every spore is counted where it lands | Each kind of ground's count is the number of landing places on it, and the counts add up to all of them. A night isn't over until every spore is down. | That a spore's drawn flight ends where it's counted, the count under each patch, and the journey's totals. |
-| The next mushroom grows from the farthest spore on suitable ground | Each mushroom after the first stands where one of its parent's spores landed, on damp soil, and none of them landed on damp soil farther on. No spore lands upwind. A journey doesn't end early if any spore found damp soil. | That a meadow has damp soil to find, and that it gets scarcer. |
-| Gusts are visible before they arrive | A gust is in the list to be drawn for four whole seconds of the same night before it blows on the mushroom, or anywhere downwind. If that list is empty, the wind there stays a plain breeze for four seconds. | That the map and the grass draw that list. On a narrow screen, only the map gives the full four seconds. |
+**Water spent on the stalk is never available for spores.**
 
-The proofs are about calls that return, and don't rule out a panic. Nothing about the drawing, the
-words or the controls is proved. Page tests play whole journeys, and read back the figures, the map,
-the chart and sample pixels of both canvases. The physics is only tested: height and gusts both carry
-spores farther, and over twenty meadows, watching the wind beats each of seven fixed heights. No test
-listens to the sound, or reads the text that's painted on a canvas.
+- Proved: Once the cap is open, the stalk's drops and the spores add up to exactly 100. The stalk
+  never gives water back, and neither number changes after opening. Until then it drinks a drop every
+  130 ms, and each adds 3 mm. Opening a rising mushroom always works, and a cap opens by itself only
+  when the water is gone. The roots paint a bead for each drop that's not yet in the stalk or shed.
+- Only tested: That spores leave from the stalk's height, the gauge, the stalk's painted height, and
+  that a click, a touch or a key reaches the mushroom.
+
+**Every spore is counted where it lands.**
+
+- Proved: At any moment, a night's landing places are those of just the spores that are down, once
+  each, and a landed spore lies at its place. Given such places, the count for each kind of ground and
+  for each patch is the number on it, no patch with a spore is left out or listed twice, and the
+  grounds' counts add up to all of them. A night isn't over until every spore is down. The journey's
+  places are all of its nights', which at dawn is one for each drop that no stalk had.
+- Only tested: That the page counts the right places and shows those counts. Tests read the counts
+  painted in every frame of two nights' flights and in a seven-night panorama, as well as the dawn
+  report and the table. Also that every spore lands on some patch, where spores are drawn, and that
+  the panorama has room for them all.
+
+**The next mushroom grows from the farthest spore on suitable ground.**
+
+- Proved: Each mushroom after the first stands where one of its parent's spores landed, on damp soil,
+  and none of them landed on damp soil farther on. A journey ends at the seventh dawn, or at the first
+  with no spore on damp soil, and at no other time. The score is the place of tonight's farthest spore
+  that's down on damp soil, or else of tonight's mushroom, on the seventh night too. It starts at 0 and
+  never falls, and no spore of any night is down on damp soil beyond it. Only a journey's score is ever
+  offered as a best. No spore is counted upwind, since a landing place is clamped.
+- Only tested: That a spore drifts to its landing place without a jump. That a best is saved
+  only for a finished journey, for its own meadow, and only if it's longer. The flag, the figures that
+  show the score, and that a meadow has damp soil to find, which gets scarcer.
+
+**Gusts are visible before they arrive.**
+
+- Proved: A gust is in the list to be drawn for four whole seconds of the same night before it blows on
+  the mushroom, or anywhere downwind. If that list is empty, the wind there stays a plain breeze for
+  four seconds.
+- Only tested: That the list is drawn. Tests measure each gust on a phone's map in every frame of one
+  night and of a second one's growth, and find a night's first three in the grass and the sky. Also
+  the forecast, and that spores fly in that same wind. On a narrow screen, only the map gives the full
+  four seconds.
+
+The proofs are about calls that return, and don't rule out a panic. Apart from the number of beads,
+nothing about the drawing, the words or the controls is proved. The claim about the best rests on
+Stet's experimental model of a page. The physics is only tested: height and gusts both carry spores
+farther, and over twenty meadows, watching the wind beats each of seven fixed heights.
+
+Page tests run at four frames a second, nearly always in meadow 1. They read a canvas's text as it's
+sent to be painted, and check the ink of just one count, so they wouldn't notice if another were
+painted over. No test listens to the sound.
 
 ## The code
 
 - site/src/rules has the game and its claims, with no vars or views. Start at night.stet.
-- site/src/paint draws a journey on a canvas, and keeps no state.
+- site/src/paint draws a journey on a canvas, and keeps no state. It writes all text through the
+  `Lettering` port, so that tests can read it.
 - site/src/game.stet holds the journey that's being played. The files beside it are the views, the
   words, the sound and what's saved.
 
