@@ -36,3 +36,14 @@ test "the help pauses the night, and Space opens the cap again afterward" {
   tab.press("space")
   expect spores_left(tab) == 92 and tab.is_visible("Drifting…")
 }
+
+test "a double click on Back to the meadow doesn't open the cap" {
+  set_time_limit(120s)
+  tab = begin()
+  tab.resize(1280, 800)
+  grow_to(tab, 5)
+  tab.press("p")
+  tab.double_click("Back to the meadow")
+  wait(1s)
+  expect tab.count(css("dialog")) == 0 and tab.is_visible("Open the parasol")
+}
