@@ -1,5 +1,5 @@
-import test_tabs { css, wait }
-import ./playing { begin, grow_to, open_game, play_night, spores_left }
+import test_tabs { BrowserTab, css, wait }
+import ./playing { begin, grow_to, open_game, play_night, spores_left, wait_for_dawn }
 
 with test_tabs
 
@@ -27,6 +27,78 @@ test "a double click on Begin doesn't open the cap" {
   tab.double_click("Begin")
   wait(3s)
   expect tab.is_visible("Open the parasol")
+}
+
+// Two players press the same spots at the same moments, but one of them always presses twice.
+data Twins { once: BrowserTab, twice: BrowserTab, has_touch: Bool }
+
+fn Twins.press_at(self, x: F64, y: F64) {
+  @press_in_tab(@once, x, y)
+  @press_in_tab(@twice, x, y)
+
+  // That's as slow as a double click usually may be.
+  wait(500ms)
+  @press_in_tab(@twice, x, y)
+  wait(1s)
+  expect @twice.screen() == @once.screen()
+}
+
+fn Twins.press_in_tab(self, tab: BrowserTab, x: F64, y: F64) {
+  top_layer = css(if tab.count(css("dialog")) == 0 { "html" } else { "dialog" })
+  box = tab.bounding_box(top_layer)
+  if @has_touch {
+    tab.finger_down(top_layer, x - box.x, y - box.y)
+    tab.finger_up()
+  } else {
+    tab.point_at(top_layer, x - box.x, y - box.y)
+    tab.pointer_down()
+    tab.pointer_up()
+  }
+}
+
+fn middle_of(tab: BrowserTab, target: Str) -> (F64, F64) {
+  box = tab.bounding_box(target)
+  (box.x + box.width / 2.0, box.y + box.height / 2.0)
+}
+
+fn Twins.press(self, target: Str) {
+  (x, y) = middle_of(@once, target)
+  @press_at(x, y)
+}
+
+// The help closes by its button, or by a press beside it, which may be over any of the controls.
+fn Twins.close_help_each_way(self) {
+  // A dialog knows a double click by the browser's count, which two separate presses don't raise.
+  @once.click("Pause and help")
+  @twice.double_click("Pause and help")
+  @press("Back to the meadow")
+  for under in [".progress", ".tools > :first-child", ".tools > :last-child", ".main-button"] {
+    (x, y) = middle_of(@once, css(under))
+    for tab in [@once, @twice] { tab.press("p") }
+    @press_at(x, y)
+    expect @once.count(css("dialog")) == 0
+  }
+}
+
+test "wherever a press changes the screen, a double click or tap does just what one does" {
+  set_time_limit(8m)
+  twins = Twins {
+    once: open_game(browser: "once"),
+    twice: open_game(browser: "twice"),
+    has_touch: each(false, true),
+  }
+
+  for tab in [twins.once, twins.twice] { tab.resize(700, 900) }
+  twins.press("Begin")
+  twins.close_help_each_way()
+  twins.press("Open the parasol")
+  wait_for_dawn(twins.once)
+  twins.close_help_each_way()
+  twins.press("Next night")
+  wait_for_dawn(twins.once)
+  twins.press("See the journey")
+  twins.press("Try this meadow again")
+  expect twins.once.is_visible("Night 1 of 7")
 }
 
 test "a touch on the picture opens the cap at once, even if it's then interrupted" {

@@ -3,8 +3,8 @@ import test_tabs { BrowserTab, css, open_blank_tab, wait }
 import ./rules/journey { Journey }
 import ./rules/meadow { Meadow }
 
-pub fn open_game(address: Str = "/?meadow=1") -> BrowserTab {
-  tab = open_blank_tab()
+pub fn open_game(address: Str = "/?meadow=1", browser: Str = "tab") -> BrowserTab {
+  tab = open_blank_tab(browser: browser)
   tab.resize(800, 600)
   tab.set_frame_rate(4)
   tab.visit(address)
