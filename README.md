@@ -28,6 +28,8 @@ Where the brief was silent, we decided that:
 - A journey ends early if no spore finds damp soil. The parent's own patch counts as damp.
 - A mushroom that's never opened stops growing when its water is gone, and has no spores.
 - A press in a night's first second and a half, while the mushroom sprouts, does nothing.
+- After a pause, the night waits for just over half a second, and clicks and touches do nothing
+  meanwhile. So a double click that closes the help doesn't open the cap.
 - The browser keeps your best finished distance in each meadow. A reload loses a journey in progress.
 
 ## The rules, and how they're checked

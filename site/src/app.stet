@@ -44,6 +44,11 @@ view Play() {
       </div>
     </div>
     if game.screen == :meadow { <Dock/> }
+
+    // This takes the second half of a double click that closed the help, and doesn't take focus.
+    if game.resume.running {
+      <div class="shield" on.mousedown={event.prevent_default()}></div>
+    }
   </div>
 }
 

@@ -68,9 +68,14 @@ fn Twins.press(self, target: Str) {
 
 // The help closes by its button, or by a press beside it, which may be over any of the controls.
 fn Twins.close_help_each_way(self) {
-  // A dialog knows a double click by the browser's count, which two separate presses don't raise.
-  @once.click("Pause and help")
-  @twice.double_click("Pause and help")
+  if @has_touch {
+    for tab in [@once, @twice] { tab.tap("Pause and help") }
+  } else {
+    // A dialog knows a double click by the browser's count, which two separate presses don't raise.
+    @once.click("Pause and help")
+    @twice.double_click("Pause and help")
+  }
+
   @press("Back to the meadow")
   for under in [".progress", ".tools > :first-child", ".tools > :last-child", ".main-button"] {
     (x, y) = middle_of(@once, css(under))

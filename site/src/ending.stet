@@ -25,7 +25,7 @@ pub view Ending() {
 
   // The second half of a double click on "See the journey" mustn't land on one of the buttons.
   task arrive {
-    await sleep(600ms)
+    await sleep(game.double_click_time)
     @is_arriving = false
   }
 

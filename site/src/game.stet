@@ -6,6 +6,8 @@ import ./rules/meadow { Meadow }
 // A hidden tab gets no frames. A longer gap counts as this many milliseconds, so the night waits.
 const longest_frame = 250
 
+pub const double_click_time = 600ms
+
 pub type Screen = cover | meadow | ending
 
 pub var screen = Screen.cover
@@ -24,7 +26,15 @@ pub fn press() {
   }
 }
 
-pub fn set_paused(is_now_paused: Bool) { @is_paused = is_now_paused }
+pub fn pause() { @is_paused = true }
+
+// This runs until a double click would be over. The night waits for it, so no moment is lost.
+pub action resume() {
+  restart if running
+
+  @is_paused = false
+  await sleep(double_click_time)
+}
 
 pub fn try_again() {
   @journey = Journey(@journey.meadow)
@@ -43,7 +53,7 @@ task record_distance {
 }
 
 task pass_time {
-  run while @screen == :meadow and not @is_paused
+  run while @screen == :meadow and not @is_paused and not resume.running
 
   var last_frame = (await Window.next_frame()).round()
   loop {

@@ -22,14 +22,14 @@ pub fn hear_key(event: KeyEvent) {
   shortcut = @listener.press(event, commands) else return
   match shortcut {
     :press => game.press()
-    :help => game.set_paused(true)
+    :help => game.pause()
     :sound => sound.toggle()
   }
 }
 
 // The focus would otherwise go back to the pause button, where Space would only pause again.
 fn resume() {
-  game.set_paused(false)
+  game.resume()
   Window.focus("main-button")
 }
 

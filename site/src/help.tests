@@ -37,6 +37,17 @@ test "the help pauses the night, and Space opens the cap again afterward" {
   expect spores_left(tab) == 92 and tab.is_visible("Drifting…")
 }
 
+test "the night waits while the picture can't be pressed, so a pause costs no moment" {
+  set_time_limit(120s)
+  tab = begin()
+  grow_to(tab, 5)
+  tab.press("p")
+  tab.press("escape")
+  wait(600ms)
+  tab.click(css(".stage"))
+  expect spores_left(tab) == 95 and tab.is_visible("Drifting…")
+}
+
 test "a double click on Back to the meadow doesn't open the cap" {
   set_time_limit(120s)
   tab = begin()

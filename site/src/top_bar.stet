@@ -19,7 +19,7 @@ pub view TopBar() {
       <Tool label={if sound.is_on { "Mute" } else { "Unmute" }} keys="M" on.use={sound.toggle()}>
         <Icon name={if sound.is_on { icons.volume_2 } else { icons.volume_x }}/>
       </Tool>
-      <Tool label="Pause and help" keys="P" on.use={game.set_paused(true)}>
+      <Tool label="Pause and help" keys="P" on.use={game.pause()}>
         <Icon name={icons.pause}/>
       </Tool>
     </div>
