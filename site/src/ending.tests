@@ -1,7 +1,7 @@
 import test_tabs { BrowserTab, css, wait }
 import ./paint/lettering { FakeLettering, Lettering, Writing, check_counts, counts_in, tally }
 import ./paint/panorama { panorama_camera }
-import ./playing { begin, finish_short_journey, play_night }
+import ./playing { begin, finish_short_journey, play_night, wait_for_dawn }
 import ./rules/journey { played }
 import ./rules/meadow { Meadow }
 import ./rules/night { Drops }
@@ -110,4 +110,23 @@ test "the panorama travels until it's touched, and the meadow can then be tried 
   tab.press("space")
   tab.click("Try this meadow again")
   expect tab.texts(css(".progress p")) == ["Night 1 of 7", "0.00 m"]
+}
+
+// The quickest way to the end is never to press.
+fn end_at_once(tab: BrowserTab) {
+  wait_for_dawn(tab)
+  tab.click("See the journey")
+  wait(1s)
+}
+
+test "on a phone, the button works in a journey that's begun just after copying a challenge" {
+  set_time_limit(4m)
+  tab = begin()
+  tab.resize(360, 740)
+  end_at_once(tab)
+  tab.click("Copy a challenge")
+  tab.click("Try this meadow again")
+  wait(2s)
+  tab.tap("Open the parasol")
+  expect tab.is_visible("Drifting…")
 }
