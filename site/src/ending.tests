@@ -130,3 +130,27 @@ test "on a phone, the button works in a journey that's begun just after copying 
   tab.tap("Open the parasol")
   expect tab.is_visible("Drifting…")
 }
+
+test "on any screen, nothing from an ending covers the next journey's map, gauges or button" {
+  set_time_limit(6m)
+  tab = begin()
+  for (width, height, way_on) in [
+    (740, 360, "Try this meadow again"),
+    (320, 568, "Another meadow"),
+    (900, 600, "Another meadow"),
+  ] {
+    tab.resize(width, height)
+    end_at_once(tab)
+    expect not tab.screen().contains("Copied.")
+    tab.click("Save the panorama")
+    tab.click("Copy a challenge")
+    expect tab.screen().contains("Copied.")
+    tab.click(way_on)
+
+    // This fails at a point that something else covers.
+    dock = tab.bounding_box(css(".dock"))
+    for x in 10..dock.width.to_int_clamped() by 120 {
+      for y in 10..dock.height.to_int_clamped() by 35 { tab.point_at(css(".dock"), F64(x), F64(y)) }
+    }
+  }
+}
