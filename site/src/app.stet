@@ -1,4 +1,3 @@
-import widgets/toasts
 import widgets/tooltips
 import ./cover { Cover }
 import ./dawn { DawnReport }
@@ -31,7 +30,6 @@ view Page() {
     if game.screen == :ending { <Ending/> } else { <Play/> }
     if game.is_paused { <Help/> }
     <tooltips.Tooltips/>
-    <toasts.ToastList/>
   </main>
 }
 

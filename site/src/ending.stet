@@ -8,15 +8,23 @@ import ./panorama_view { Panorama }
 import ./words
 
 action copy_challenge() {
-  skip if running
+  restart if running
 
   link = meadows.link(game.journey.meadow.number)
   challenge = "My parasols went {words.headline(game.journey)}. Can yours go farther? {link}"
   if await Clipboard.write(challenge) {
     toasts.show("Copied. The link opens this meadow, with the same winds.")
   } else {
-    toasts.show("This browser wouldn’t copy it. The link is {link}", kind: :error, duration: 0s)
+    notice = "This browser wouldn’t copy it. The link is {link}"
+    _ = await toasts.show_with_button(notice, "Done", kind: :error, duration: 0s)
   }
+}
+
+// A toast with a button goes when its action stops, so no link is left for another meadow's end.
+task withdraw_challenge {
+  run while game.screen != :ending
+
+  copy_challenge.stop()
 }
 
 pub view Ending() {
@@ -53,5 +61,8 @@ pub view Ending() {
       <p class="best">"Your best in meadow {@meadow_number} is {words.meters(best)}."</p>
     }
     <div class="logbook"><Logbook journey={game.journey}/></div>
+
+    // Only this screen has toasts. In the meadow, they'd cover the map and the button.
+    <toasts.ToastList/>
   </div>
 }
