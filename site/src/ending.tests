@@ -154,3 +154,14 @@ test "on any screen, nothing from an ending covers the next journey's map, gauge
     }
   }
 }
+
+test "a phone that's turned on its side still shows the panorama from the sky to the soil" {
+  set_time_limit(4m)
+  tab = begin()
+  tab.resize(360, 740)
+  end_at_once(tab)
+  tab.resize(740, 360)
+  wait(500ms)
+  (frame, picture) = (tab.bounding_box(css(".panorama")), tab.bounding_box(css("#panorama")))
+  expect picture.height <= frame.height + 1.0
+}
