@@ -165,3 +165,40 @@ test "a phone that's turned on its side still shows the panorama from the sky to
   (frame, picture) = (tab.bounding_box(css(".panorama")), tab.bounding_box(css("#panorama")))
   expect picture.height <= frame.height + 1.0
 }
+
+// The picture is as large as it can be with all its height in view, and has no gap at one end.
+fn check_fit(tab: BrowserTab) {
+  (frame, picture) = (tab.bounding_box(css(".panorama")), tab.bounding_box(css("#panorama")))
+  expect picture.height.is_near(frame.height, 1.0) and picture.y.is_near(frame.y, 1.0)
+  spare = frame.width - picture.width
+  if spare > 0.0 {
+    expect picture.x.is_near(frame.x + spare / 2.0, 1.0)
+  } else {
+    expect frame.x + spare - 1.0 <= picture.x <= frame.x + 1.0
+  }
+}
+
+fn check_fit_in_each_window(tab: BrowserTab) {
+  for (width, height) in [(740, 360), (360, 740), (2_400, 500), (320, 568), (1_280, 800)] {
+    tab.resize(width, height)
+    wait(250ms)
+    check_fit(tab)
+  }
+}
+
+test "the panorama fits any window, as it travels, once it has stopped, and after it's dragged" {
+  set_time_limit(6m)
+  tab = begin()
+  tab.set_reduced_motion(each(false, true))
+  end_at_once(tab)
+  check_fit_in_each_window(tab)
+  wait(10s)
+  check_fit_in_each_window(tab)
+
+  tab.point_at(css(".panorama"), 300.0, 100.0)
+  tab.pointer_down()
+  tab.point_at(css(".panorama"), 340.0, 100.0)
+  tab.pointer_up()
+  wait(1s)
+  check_fit_in_each_window(tab)
+}
