@@ -11,14 +11,27 @@ const widest_canvas = 16_000.0
 
 pub view Panorama(journey: Journey) {
   var zoom = Zoom()
+
+  // How many frames long the picture is when it's as tall as the frame.
+  var length = 1.0
   live camera = panorama_camera(journey)
 
-  fn tour(frame: HTMLElement) {
+  fn fit(frame: HTMLElement) {
     frame_shape = F64(frame.client_width) / F64(frame.client_height)
-    scale = max(@camera.width / @camera.height / frame_shape, 1.0)
-    edge = 0.5 / scale
-    var guided = Zoom(scale: scale, x: edge)
-    @zoom = guided
+    measured = @camera.width / @camera.height / frame_shape
+    @zoom = refitted(@zoom, @length, measured)
+    @length = measured
+  }
+
+  fn travel_to(share: F64) -> Zoom {
+    edge = 0.5 / full_height(@length)
+    @zoom = Zoom(scale: full_height(@length), x: mix(edge, 1.0 - edge, share))
+    @zoom
+  }
+
+  fn tour(frame: HTMLElement) {
+    fit(frame)
+    var guided = travel_to(0.0)
     if Window.matches_media("(prefers-reduced-motion: reduce)") { return }
 
     start = await Window.next_frame()
@@ -26,12 +39,20 @@ pub view Panorama(journey: Journey) {
     loop {
       now = await Window.next_frame()
       if @zoom != guided or now > end { return }
-      guided = Zoom(scale: scale, x: mix(edge, 1.0 - edge, ramp(now, start, end)))
-      @zoom = guided
+      fit(frame)
+      guided = travel_to(ramp(now, start, end))
     }
   }
 
-  <div class="panorama" on.mount={await tour(element)}>
+  fn guide(frame: HTMLElement) {
+    await tour(frame)
+    loop {
+      fit(frame)
+      await Window.wait_for(["resize"])
+    }
+  }
+
+  <div class="panorama" on.mount={await guide(element)}>
     <Zoomable label="The panorama" zoom={edit @zoom} most={64.0} fills={true}>
       <canvas
         id="panorama"
@@ -41,6 +62,28 @@ pub view Panorama(journey: Journey) {
       ></canvas>
     </Zoomable>
   </div>
+}
+
+// The scale that makes the picture as tall as its frame, where 1 shows all of it.
+fn full_height(length: F64) -> F64 { max(length, 1.0) }
+
+// A frame that changes shape, as when a phone is turned, shows as much of the picture's height as
+// before. If the player had zoomed right out, it still shows everything.
+fn refitted(zoom: Zoom, old_length: F64, length: F64) -> Zoom {
+  if length == old_length or (zoom.scale == 1.0 and old_length > 1.0) { return zoom }
+  scale = max(zoom.scale / full_height(old_length) * full_height(length), 1.0)
+  shown_down = full_height(length) / scale
+  Zoom(
+    scale: scale,
+    x: without_gap(zoom.x, shown_down / length),
+    y: without_gap(zoom.y, shown_down),
+  )
+}
+
+// The nearest middle for a frame that shows this share of the picture, and nothing beyond its ends.
+fn without_gap(middle: F64, shown: F64) -> F64 {
+  edge = min(shown, 1.0) / 2.0
+  middle.clamp(edge, 1.0 - edge)
 }
 
 fn paint(canvas: HTMLCanvasElement, journey: Journey) {
