@@ -58,3 +58,11 @@ test "a double click on Back to the meadow doesn't open the cap" {
   wait(1s)
   expect tab.count(css("dialog")) == 0 and tab.is_visible("Open the parasol")
 }
+
+test "on a phone, the help opens at its heading" {
+  tab = begin()
+  tab.resize(667, 375)
+  tab.press("p")
+  wait(1s)
+  expect tab.bounding_box(css("dialog h2")).y > tab.bounding_box(css("dialog")).y
+}
