@@ -1,4 +1,4 @@
-import test_tabs { css, wait }
+import test_tabs { BrowserTab, css, wait }
 import ./playing { begin, grow_to, open_game, spores_left }
 
 with test_tabs
@@ -65,4 +65,26 @@ test "on a phone, the help opens at its heading" {
   tab.press("p")
   wait(1s)
   expect tab.bounding_box(css("dialog h2")).y > tab.bounding_box(css("dialog")).y
+}
+
+fn is_in_view(tab: BrowserTab, target: Str) -> Bool {
+  (box, dialog) = (tab.bounding_box(target), tab.bounding_box(css("dialog")))
+  dialog.y <= box.y and box.y + box.height <= dialog.y + dialog.height
+}
+
+test "in any window, the help shows its start and the way back, and can be read to its end" {
+  set_time_limit(120s)
+  tab = begin()
+  for (width, height) in [(320, 568), (360, 640), (667, 375), (740, 300), (800, 600), (900, 900)] {
+    tab.resize(width, height)
+    tab.press("p")
+    wait(500ms)
+    expect is_in_view(tab, css("dialog h2")) and is_in_view(tab, "Back to the meadow")
+    expect tab.is_focused("Back to the meadow")
+
+    tab.scroll_by(css("dialog"), 0.0, 2_000.0)
+    (keys, button) = (tab.bounding_box(css("dialog dl")), tab.bounding_box("Back to the meadow"))
+    expect keys.y + keys.height <= button.y and is_in_view(tab, "Back to the meadow")
+    tab.press("escape")
+  }
 }
