@@ -56,7 +56,7 @@ pub view Help() {
         </li>
       </ul>
       <shortcuts.Sheet commands={commands}/>
-      <button class="primary" on.click={resume()}>"Back to the meadow"</button>
     </div>
+    <footer><button class="primary" on.click={resume()}>"Back to the meadow"</button></footer>
   </dialog.Dialog>
 }
