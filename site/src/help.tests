@@ -1,5 +1,5 @@
 import test_tabs { BrowserTab, css, wait }
-import ./playing { begin, grow_to, open_game, spores_left }
+import ./playing { begin, grow_to, open_game, spores_left, wait_for_dawn }
 
 with test_tabs
 
@@ -17,6 +17,17 @@ test "Space begins and opens the cap, but a held key does neither twice" {
     expect spores_left(tab) == 94
     tab.close()
   }
+}
+
+test "Space that's held at the last dawn doesn't scroll the panorama away" {
+  set_time_limit(120s)
+  tab = begin()
+  tab.resize(800, 400)
+  wait_for_dawn(tab)
+  tab.key_down("space")
+  tab.key_repeat("space")
+  wait(1s)
+  expect tab.bounding_box(css("h1")).y > 0.0
 }
 
 test "the help pauses the night, and Space opens the cap again afterward" {
