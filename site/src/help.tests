@@ -30,6 +30,39 @@ test "Space that's held at the last dawn doesn't scroll the panorama away" {
   expect tab.bounding_box(css("h1")).y > 0.0
 }
 
+fn hold(tab: BrowserTab, key: Str) {
+  tab.key_down(key)
+  (shown, page) = (tab.screen(), tab.bounding_box(css("main")))
+  tab.key_repeat(key)
+  expect tab.screen() == shown
+  wait(500ms)
+  expect tab.bounding_box(css("main")) == page
+  tab.key_up(key)
+}
+
+fn hold_each_key(tab: BrowserTab, main_key: Str) {
+  hold(tab, "m")
+  hold(tab, "p")
+  hold(tab, "m")
+  tab.press("escape")
+  hold(tab, main_key)
+}
+
+test "at every stage, a key that's held does nothing more than it did as it went down" {
+  set_time_limit(4m)
+  (tab, main_key) = (open_game(), each("space", "enter"))
+  tab.resize(800, 400)
+  hold_each_key(tab, main_key)
+  grow_to(tab, 17)
+  hold_each_key(tab, main_key)
+  for _ in 1..=2 {
+    wait_for_dawn(tab)
+    hold_each_key(tab, main_key)
+  }
+
+  expect tab.is_visible(css("#panorama"))
+}
+
 test "the help pauses the night, and Space opens the cap again afterward" {
   set_time_limit(120s)
   tab = begin()
