@@ -15,10 +15,10 @@ const commands: List<shortcuts.Command<Shortcut>> = [
 var listener = shortcuts.Listener()
 
 pub fn hear_key(event: KeyEvent) {
-  if game.screen == :ending { return }
-
-  // A key that's held down would skip the dawn, and then open the next cap at its lowest.
+  // A key that's held down would skip the dawn and open the next cap at its lowest, or scroll the
+  // panorama away.
   if event.repeat and event.key is " " | "Enter" { return event.prevent_default() }
+  if event.repeat or game.screen == :ending { return }
   shortcut = @listener.press(event, commands) else return
   match shortcut {
     :press => game.press()
