@@ -20,3 +20,11 @@ test "muting is remembered, and leaves Space to the game" with test_tabs {
   tab.press_in("Mute", "space")
   expect tab.is_visible("Unmute") and tab.is_visible("Open the parasol")
 }
+
+test "M mutes while the help that tells of it is open" with test_tabs {
+  tab = begin()
+  tab.press("p")
+  tab.press("m")
+  tab.press("escape")
+  expect tab.is_visible("Unmute")
+}
