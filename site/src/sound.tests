@@ -1,5 +1,5 @@
-import test_tabs { wait }
-import ./playing { begin }
+import test_tabs { BrowserTab, wait }
+import ./playing { begin, open_game, wait_for_dawn }
 
 test "muting is remembered, and leaves Space to the game" with test_tabs {
   set_time_limit(120s)
@@ -27,4 +27,33 @@ test "M mutes while the help that tells of it is open" with test_tabs {
   tab.press("m")
   tab.press("escape")
   expect tab.is_visible("Unmute")
+}
+
+fn check_mute_key(tab: BrowserTab) {
+  for is_muted in ["true", "false"] {
+    tab.press("m")
+    expect tab.stored(:local, "muted") == is_muted
+  }
+}
+
+// Tab goes round all the controls that there are, with the help closed and then open.
+fn check_mute_key_everywhere(tab: BrowserTab) {
+  for key in ["p", "escape"] {
+    for _ in 0..4 {
+      check_mute_key(tab)
+      tab.press("tab")
+    }
+
+    tab.press(key)
+  }
+}
+
+test "until the journey ends, M switches the sound wherever the focus is" with test_tabs {
+  set_time_limit(120s)
+  tab = open_game()
+  check_mute_key_everywhere(tab)
+  tab.click("Begin")
+  check_mute_key_everywhere(tab)
+  wait_for_dawn(tab)
+  check_mute_key_everywhere(tab)
 }
