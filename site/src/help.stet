@@ -19,7 +19,10 @@ pub fn hear_key(event: KeyEvent) {
   // panorama away.
   if event.repeat and event.key is " " | "Enter" { return event.prevent_default() }
   if event.repeat or game.screen == :ending { return }
-  shortcut = @listener.press(event, commands) else return
+
+  // While the help is open, Space belongs to its button.
+  offered = commands.filter(command => not game.is_paused or command.id == :sound)
+  shortcut = @listener.press(event, offered) else return
   match shortcut {
     :press => game.press()
     :help => game.pause()
@@ -34,7 +37,8 @@ fn resume() {
 }
 
 pub view Help() {
-  <dialog.Dialog aria-label="How to play" on.close={resume()}>
+  // A dialog keeps its keys from the page's handler.
+  <dialog.Dialog aria-label="How to play" on.close={resume()} on.keydown={hear_key(event)}>
     <div class="stack">
       <h2>"How to play"</h2>
       <p>"Send your line of mushrooms as far across the meadow as you can in seven nights."</p>

@@ -1,4 +1,4 @@
-import test_tabs { BrowserTab, wait }
+import test_tabs { BrowserTab, css, wait }
 import ./playing { begin, open_game, wait_for_dawn }
 
 test "muting is remembered, and leaves Space to the game" with test_tabs {
@@ -36,16 +36,19 @@ fn check_mute_key(tab: BrowserTab) {
   }
 }
 
-// Tab goes round all the controls that there are, with the help closed and then open.
 fn check_mute_key_everywhere(tab: BrowserTab) {
-  for key in ["p", "escape"] {
-    for _ in 0..4 {
-      check_mute_key(tab)
-      tab.press("tab")
-    }
-
-    tab.press(key)
+  for _ in 0..4 {
+    check_mute_key(tab)
+    tab.press("tab")
   }
+
+  // In the help, Tab would leave the page for the browser's own bars.
+  tab.press("p")
+  check_mute_key(tab)
+  tab.click(css("dialog h2"))
+  check_mute_key(tab)
+  tab.press("escape")
+  wait(1s)
 }
 
 test "until the journey ends, M switches the sound wherever the focus is" with test_tabs {
