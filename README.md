@@ -70,8 +70,7 @@ Where the brief was silent, we decided that:
 **Gusts are visible before they arrive.**
 
 - Proved: A gust is in the list to be drawn for four whole seconds of the same night before it blows on
-  the mushroom, or anywhere downwind. If that list is empty, the wind there stays a plain breeze for
-  four seconds.
+  the mushroom, or anywhere downwind. The wind there is a plain breeze, except inside such a gust.
 - Only tested: That the list is drawn. Tests measure each gust on a phone's map in every frame of one
   night and of a second one's growth, and find a night's first three in the grass and the sky. Also
   the forecast, and that spores fly in that same wind. On a narrow screen, only the map gives the full

@@ -64,7 +64,14 @@ pub proof fn no_gust_comes_unseen(wind: Wind, gust: Gust, distance: Size, time: 
   claim earlier >= 0 and wind.in_sight(earlier).has(gust)
 }
 
-// Nothing but those gusts changes the wind, so an empty map promises four seconds of plain breeze.
+// Nothing but those gusts changes the wind. Wherever it's more than the breeze, it's blowing in a
+// gust that has been in sight for four seconds.
+pub proof fn no_wind_comes_unseen(wind: Wind, distance: Size, time: Int, earlier: Int) {
+  require wind.speed_at(distance, time) != wind.breeze and time - 4_000 <= earlier <= time
+  claim any gust in wind.in_sight(earlier) { 0 < gust.front(time) - distance < gust.length }
+}
+
+// So an empty map promises four seconds of plain breeze.
 pub proof fn an_empty_map_means_calm(wind: Wind, distance: Size, time: Int, earlier: Int) {
   require wind.in_sight(earlier).is_empty() and earlier <= time <= earlier + 4_000
   claim wind.speed_at(distance, time) == wind.breeze
