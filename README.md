@@ -12,13 +12,23 @@ It's written in Stet, whose pages are experimental. It has only been tried in Ch
     stet prove
     stet release        # writes the site to site/dist
 
+## Open questions
+
+- Should a journey survive a reload? It takes two or three minutes to play, and only the best
+  distance is kept. A reload loses an unsaved panorama too, as does playing again, and nothing asks.
+- Should the nights' distances add up to the total as they're shown? Each is rounded to a centimeter
+  by itself, so seven may add up to 14.71 m under a total of 14.69 m.
+- Do very small windows matter? At 568 by 320, the dawn report covers most of the picture.
+- If the browser can't save, Stet's own notice lies over a phone's button until it's dismissed. The
+  picture still takes a press. Should the game draw that warning somewhere else?
+
 ## Playing
 
 Press Space, the button or the picture to open the cap. P pauses and explains, and M mutes.
 
 Get above the grass, and open about a second before a gust. Gusts roll in from the left, and the
 map under the picture shows each one coming, along with the damp soil ahead. At dawn, a chart shows
-how far every other moment would have taken you.
+how far every other moment would have taken you, if the window has room for it.
 
 There's a new meadow each day, and `?meadow=12` in the address chooses one. A meadow always has the
 same ground and winds, so you can try it again, or send it to a friend.
@@ -73,17 +83,17 @@ Where the brief was silent, we decided that:
   the mushroom, or anywhere downwind. The wind there is a plain breeze, except inside such a gust.
 - Only tested: That the list is drawn. Tests measure each gust on a phone's map in every frame of one
   night and of a second one's growth, and find a night's first three in the grass and the sky. Also
-  the forecast, and that spores fly in that same wind. On a narrow screen, only the map gives the full
-  four seconds.
+  the forecast, and that spores fly in that same wind. Only the map gives the full four seconds.
+  The picture gives about two on a laptop, and less than one on an upright phone.
 
 The proofs are about calls that return, and don't rule out a panic. Apart from the number of beads,
-nothing about the drawing, the words or the controls is proved. The claim about the best rests on
-Stet's experimental model of a page. The physics is only tested: height and gusts both carry spores
-farther, and over twenty meadows, watching the wind beats each of seven fixed heights.
+nothing about the drawing, the words or the controls is proved. The claims about the best and the beads
+rest on Stet's experimental model of a page. The physics is only tested: height and gusts both carry
+spores farther, and over twenty meadows, watching the wind beats each of seven fixed heights.
 
 Page tests run at four frames a second, nearly always in meadow 1. They read a canvas's text as it's
 sent to be painted, and check the ink of just one count, so they wouldn't notice if another were
-painted over. No test listens to the sound.
+painted over. No test listens to the sound, or has the browser refuse to copy a challenge.
 
 ## The code
 
