@@ -24,7 +24,7 @@ pub view HindsightChart(meadow: Meadow, night: Night) {
       if @reaches.size < night_water {
         "If you had opened at another moment…"
       } else {
-        {words.hindsight(@reaches, night.stalk_water)}
+        {words.hindsight(night.site.origin, @reaches, night.stalk_water)}
       }
     </figcaption>
     <svg

@@ -2,7 +2,8 @@
 import fields
 import extra/data_table { column }
 import ./rules/census { Census }
-import ./rules/journey { Journey, heir_of }
+import ./rules/gains { gain_of }
+import ./rules/journey { Journey }
 import ./rules/meadow { Ground }
 import ./words
 
@@ -23,7 +24,7 @@ fn entries(journey: Journey) -> List<Entry> {
   var rows = List<Entry>()
   for i, night in journey.nights() {
     Census { damp, dry, stone, pond } = Census.of(journey.meadow, night.landed())
-    distance = heir_of(journey.meadow, night).map(heir => heir - night.site.origin)
+    distance = gain_of(journey.meadow, night)
     (stalk_water, spores) = (night.stalk_water, night.spores.size)
     rows.push(Entry { night: i + 1, stalk_water, spores, damp, dry, stone, pond, distance })
   }

@@ -1,6 +1,7 @@
 // The sentences and figures that the page works out.
 import ./rules/wind { Wind }
 import ./rules/census { Census }
+import ./rules/gains { centimeters, gain, gain_of }
 import ./rules/journey { Journey }
 import ./rules/night { Night, time_per_drop }
 
@@ -21,8 +22,8 @@ pub fn forecast(wind: Wind, time: Int) -> Text {
 }
 
 pub fn meters(millimeters: Int) -> Text {
-  centimeters = (millimeters + 5) / 10
-  "{centimeters / 100}.{(centimeters % 100).zero_pad(2)} m"
+  shown = centimeters(millimeters)
+  "{shown / 100}.{(shown % 100).zero_pad(2)} m"
 }
 
 // What the player should know right now.
@@ -50,23 +51,25 @@ fn whereabouts(night: Night) -> Text {
 
 pub fn outcome(journey: Journey) -> Text {
   if journey.tonight.spores.is_empty() { return "All stalk, and no spores" }
-  heir = journey.heir() else return "No spore found damp soil"
-  "A spore took root {meters(heir - journey.tonight.site.origin)} away"
+  gained = gain_of(journey.meadow, journey.tonight) else return "No spore found damp soil"
+  "A spore took root {meters(gained)} away"
 }
 
-// `reaches` has the distance for each amount of stalk water, which is 0 where nothing took root.
-pub fn hindsight(reaches: [Int], chosen: Int) -> Text {
+// `reaches` has the distance from `origin` for each amount of stalk water, which is 0 where nothing
+// took root.
+pub fn hindsight(origin: Int, reaches: [Int], chosen: Int) -> Text {
   best = reaches.max() else 0
   if best == 0 { return "No moment would have worked tonight." }
   if reaches.get(chosen) == best { return "That was the night’s best moment." }
+  best_gain = meters(gain(origin, origin + best))
   if reaches.get(chosen) is some(reached) and reached * 100 >= best * 95 {
-    return "Very nearly the night’s best: {meters(best)}."
+    return "Very nearly the night’s best: {best_gain}."
   }
 
   best_drops = reaches.find(best) else panic("the best reach is one of them")
   seconds = F64((best_drops - chosen).abs() * time_per_drop) / 1000.0
   direction = if best_drops < chosen { "earlier" } else { "later" }
-  "Opening {seconds.to_fixed(1)} s {direction} would have reached {meters(best)}."
+  "Opening {seconds.to_fixed(1)} s {direction} would have reached {best_gain}."
 }
 
 pub fn headline(journey: Journey) -> Text {

@@ -50,10 +50,10 @@ test "spores that all fall on stone are counted, and come to nothing" {
 
 test "hindsight says which way the best moment lay" {
   reaches = [100, 0, 2_000, 1_900, 1_899]
-  expect hindsight(reaches, 0) == "Opening 0.3 s later would have reached 2.00 m."
-  expect hindsight(reaches, 2) == "That was the night’s best moment."
-  expect hindsight(reaches, 3) == "Very nearly the night’s best: 2.00 m."
-  expect hindsight(reaches, 4) == "Opening 0.3 s earlier would have reached 2.00 m."
-  expect hindsight(reaches, 5) == "Opening 0.4 s earlier would have reached 2.00 m."
-  expect hindsight([0, 0], 1) == "No moment would have worked tonight."
+  expect hindsight(0, reaches, 0) == "Opening 0.3 s later would have reached 2.00 m."
+  expect hindsight(0, reaches, 2) == "That was the night’s best moment."
+  expect hindsight(0, reaches, 3) == "Very nearly the night’s best: 2.00 m."
+  expect hindsight(0, reaches, 4) == "Opening 0.3 s earlier would have reached 2.00 m."
+  expect hindsight(0, reaches, 5) == "Opening 0.4 s earlier would have reached 2.00 m."
+  expect hindsight(0, [0, 0], 1) == "No moment would have worked tonight."
 }

@@ -1,6 +1,7 @@
 // The whole journey as one long picture, from the first dusk to the last dawn.
 import browser
-import ../rules/journey { Journey, heir_of, most_nights }
+import ../rules/gains { gain_of }
+import ../rules/journey { Journey, most_nights }
 import ../words
 import ./air { Air }
 import ./brush { Pen, in_meadow, serif }
@@ -59,7 +60,7 @@ fn paint_captions(pen: Pen, camera: Camera, journey: Journey) {
     pen.font = "600 19px {serif}"
     Lettering.write(pen, "Night {i + 1}", x, 82)
     pen.font = "italic 15px {serif}"
-    hop = heir_of(journey.meadow, night).map(heir => words.meters(heir - night.site.origin))
+    hop = gain_of(journey.meadow, night).map(words.meters)
     Lettering.write(
       pen,
       "{night.spores.size.with_noun("spore", "spores")}, {hop else "none rooted"}",

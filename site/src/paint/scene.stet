@@ -1,4 +1,5 @@
 // The picture of the night that's being played.
+import ../rules/gains { gain }
 import ../rules/journey { Journey, most_nights }
 import ../rules/meadow { Meadow }
 import ../rules/night { Night }
@@ -29,7 +30,7 @@ pub fn paint_scene(pen: Pen, camera: Camera, journey: Journey, twilight: F64, se
   in_meadow(pen, camera, () => paint_spores(pen, camera, meadow, night))
   paint_counts(pen, camera, meadow, night.landed())
   if journey.heir() is some(heir) {
-    paint_flag(pen, camera, heir, words.meters(heir - night.site.origin))
+    paint_flag(pen, camera, heir, words.meters(gain(night.site.origin, heir)))
   }
 }
 
