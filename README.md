@@ -16,8 +16,6 @@ It's written in Stet, whose pages are experimental. It has only been tried in Ch
 
 - Should a journey survive a reload? It takes two or three minutes to play, and only the best
   distance is kept. A reload loses an unsaved panorama too, as does playing again, and nothing asks.
-- Should the nights' distances add up to the total as they're shown? Each is rounded to a centimeter
-  by itself, so seven may add up to 14.71 m under a total of 14.69 m.
 - Do very small windows matter? At 568 by 320, the dawn report covers most of the picture.
 - If the browser can't save, Stet's own notice lies over a phone's button until it's dismissed. The
   picture still takes a press. Should the game draw that warning somewhere else?
@@ -76,6 +74,15 @@ Where the brief was silent, we decided that:
 - Only tested: That a spore drifts to its landing place without a jump. That a best is saved
   only for a finished journey, for its own meadow, and only if it's longer. The flag, the figures that
   show the score, and that a meadow has damp soil to find, which gets scarcer.
+
+**The nights' distances, as shown, add up to the total that's shown.**
+
+A total is rounded to the nearest centimeter. A night's distance is the total after it less the total
+before it, and so is the one that's quoted for the night's best moment.
+
+- Proved: At any moment of any journey, the centimeters that are worked out for the nights add up to
+  those for the score.
+- Only tested: That the dawn report, the flag, the logbook and the captions show those figures.
 
 **Gusts are visible before they arrive.**
 

@@ -30,9 +30,9 @@ fn check_panorama_text(writings: [Writing]) {
     "21 spores, 1.39 m",
     "76 spores, 3.32 m",
     "32 spores, 3.44 m",
-    "51 spores, 0.70 m",
+    "51 spores, 0.69 m",
     "42 spores, 3.95 m",
-    "80 spores, 0.66 m",
+    "80 spores, 0.65 m",
   ]
 
   flags = writings.filter(writing => writing.text == "14.69 m")
@@ -59,9 +59,9 @@ test "seven nights end in a panorama" with Lettering = FakeLettering() {
     "Night 2 79 21 4 10 7 0 1.39 m",
     "Night 3 24 76 18 25 28 5 3.32 m",
     "Night 4 68 32 5 17 0 10 3.44 m",
-    "Night 5 49 51 1 10 0 40 0.70 m",
+    "Night 5 49 51 1 10 0 40 0.69 m",
     "Night 6 58 42 6 11 12 13 3.95 m",
-    "Night 7 20 80 4 46 0 30 0.66 m",
+    "Night 7 20 80 4 46 0 30 0.65 m",
   ]
 
   // Each mushroom stands at the running total of those distances, and there are none between.

@@ -10,11 +10,11 @@ pub fn centimeters(millimeters: Int) -> Int {
   (millimeters + 5) / 10
 }
 
-// The millimeters to show for a move from one place to another.
+// The millimeters to show for a move: the total that's shown after it, less the one before it.
 pub fn gain(from: Int, to: Int) -> Int {
   claim if 0 <= from <= to { centimeters(result) == centimeters(to) - centimeters(from) }
 
-  to - from
+  10 * (centimeters(to) - centimeters(from))
 }
 
 // A night's gain so far, or none if no spore has taken root.
@@ -32,4 +32,18 @@ spec fn shown_for(meadow: Meadow, night: Night) -> Int {
 pub proof fn the_nights_add_up(journey: Journey) {
   claim journey.nights().sum(night => shown_for(journey.meadow, night))
     == centimeters(journey.distance())
+
+  earlier_nights_add_up(journey, journey.past.size)
+}
+
+// The nights before any mushroom add up to its place.
+proof fn earlier_nights_add_up(journey: Journey, count: Size) {
+  require count <= journey.past.size
+  spec origin = journey.nights()[count].site.origin
+  claim origin >= 0
+  claim journey.past[..count].sum(night => shown_for(journey.meadow, night)) == centimeters(origin)
+
+  if count == 0 { return }
+  earlier_nights_add_up(journey, count - 1)
+  prove heir_of(journey.meadow, journey.past[count - 1]) == origin
 }
