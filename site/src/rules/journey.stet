@@ -63,7 +63,7 @@ fn dusk(meadow: Meadow, nights_before: Int, origin: Int) -> Night {
   Night(Site { origin, wind: Wind(seed), seed })
 }
 
-pub fn Journey.advance(edit self, elapsed: u16) {
+pub fn Journey.advance(edit self, elapsed: Size) {
   claim @past.size == old @past.size and @tonight.clock == old @tonight.clock + elapsed
 
   // Only the player opens a cap that has any water left.

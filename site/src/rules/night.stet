@@ -88,7 +88,7 @@ pub fn Night.last_drop_at(self) -> Int { time_after(@stalk_water) }
 pub fn Night.spore_water(self) -> Int { night_water - @stalk_water }
 
 // Lets time pass. A stalk that has drunk all the water stops, and its cap opens empty.
-pub fn Night.advance(edit self, elapsed: u16) {
+pub fn Night.advance(edit self, elapsed: Size) {
   claim @clock == old @clock + elapsed
 
   // The cap opens by itself only when the water has had time to run out.
