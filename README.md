@@ -14,11 +14,7 @@ It's written in Stet, whose pages are experimental. It has only been tried in Ch
 
 ## Open questions
 
-- Should a journey survive a reload? It takes two or three minutes to play, and only the best
-  distance is kept. A reload loses an unsaved panorama too, as does playing again, and nothing asks.
 - Do very small windows matter? At 568 by 320, the dawn report covers most of the picture.
-- If the browser can't save, Stet's own notice lies over a phone's button until it's dismissed. The
-  picture still takes a press. Should the game draw that warning somewhere else?
 
 ## Playing
 
@@ -38,7 +34,22 @@ Where the brief was silent, we decided that:
 - A press in a night's first second and a half, while the mushroom sprouts, does nothing.
 - After a pause, the night waits for just over half a second, and clicks and touches do nothing
   meanwhile. So a double click that closes the help doesn't open the cap.
-- The browser keeps your best finished distance in each meadow. A reload loses a journey in progress.
+- The browser keeps your best finished distance in each meadow.
+
+## Coming back
+
+The browser keeps the latest journey in each meadow, from Begin onward. Opening that meadow again
+brings it back, at the same moment of the night, at the same dawn, or on the ending.
+
+- Before dawn, the night stands still until you press Continue. It then waits for just over half a
+  second, and no press does anything meanwhile, even a key's.
+- Two tabs on one meadow each play their own journey, and the last to save is kept. A tab saves as
+  its night goes on and at each press, but not while it's left at a dawn or on the ending.
+- A kept journey that's damaged, or couldn't have been played, is ignored.
+- If the browser can't save, the game plays on, but a reload then loses the journey. It doesn't go
+  back to an earlier save. Stet's own notice says that the save failed, and lies over a phone's
+  button until it's dismissed. The picture still takes a press.
+- If the whole browser is killed, and not just the page, it may lose the last minute's saves.
 
 ## The rules, and how they're checked
 

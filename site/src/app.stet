@@ -5,6 +5,7 @@ import ./dock { Dock }
 import ./ending { Ending }
 import ./game
 import ./help { Help }
+import ./keeping { Keeper }
 import ./meadows
 import ./paint/lettering { CanvasLettering, Lettering }
 import ./rules/journey { Journey }
@@ -30,6 +31,7 @@ view Page() {
     if game.screen == :ending { <Ending/> } else { <Play/> }
     if game.is_paused { <Help/> }
     <tooltips.Tooltips/>
+    <Keeper key={game.journey.meadow.number} number={game.journey.meadow.number}/>
   </main>
 }
 

@@ -14,9 +14,11 @@ pub view Dock() {
 
 // There's one button all night, and it's never really disabled, so it keeps the keyboard's focus.
 view MainButton() {
-  live is_waiting = game.screen == :meadow and game.stage is :sprouting | :drifting
+  live is_waiting =
+    game.screen == :meadow and not game.is_held and game.stage is :sprouting | :drifting
   live label = match (game.screen, game.stage) {
     (:cover, _) => "Begin"
+    _ if game.is_held => "Continue"
     (_, :sprouting) => "Sprouting…"
     (_, :rising) => "Open the parasol"
     (_, :drifting) => "Drifting…"

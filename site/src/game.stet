@@ -1,4 +1,5 @@
 // The journey that's being played, and the one thing that the player can do to it.
+import ./keeping
 import ./meadows
 import ./rules/journey { Journey }
 import ./rules/meadow { Meadow }
@@ -14,9 +15,26 @@ pub var screen = Screen.cover
 pub var is_paused = false
 pub var journey = Journey(Meadow(meadows.requested()))
 
+// Whether this is a kept journey that the player has yet to go on with.
+pub var has_come_back = false
+
 pub live stage = @journey.tonight.stage()
+pub live is_held = @has_come_back and @stage != :settled
+
+task open_page { bring_back() }
+
+fn bring_back() {
+  (kept, is_on_ending) = keeping.find(@journey.meadow) else return
+  @journey = kept
+  @screen = if is_on_ending { :ending } else { :meadow }
+  @has_come_back = true
+}
 
 pub fn press() {
+  if carry_on.running { return }
+  if @is_held { return carry_on() }
+
+  @has_come_back = false
   match @screen {
     :cover => @screen = :meadow
     :meadow if @journey.is_over() => @screen = :ending
@@ -24,6 +42,14 @@ pub fn press() {
     :meadow => @journey.open_cap()
     :ending => return
   }
+}
+
+// This runs until a double press would be over. The night waits for it, so no moment is lost.
+action carry_on() {
+  skip if running
+
+  @has_come_back = false
+  await sleep(double_click_time)
 }
 
 pub fn pause() { @is_paused = true }
@@ -36,14 +62,14 @@ pub action resume() {
   await sleep(double_click_time)
 }
 
-pub fn try_again() {
-  @journey = Journey(@journey.meadow)
-  @screen = :meadow
-}
+pub fn try_again() { begin(@journey.meadow) }
 
-pub fn try_another_meadow() {
-  @journey = Journey(Meadow(meadows.move_on(@journey.meadow.number)))
+pub fn try_another_meadow() { begin(Meadow(meadows.move_on(@journey.meadow.number))) }
+
+fn begin(meadow: Meadow) {
+  @journey = Journey(meadow)
   @screen = :meadow
+  @has_come_back = false
 }
 
 task record_distance {
@@ -53,7 +79,8 @@ task record_distance {
 }
 
 task pass_time {
-  run while @screen == :meadow and not @is_paused and not resume.running
+  run while @screen == :meadow
+    and not (@is_paused or @is_held or resume.running or carry_on.running)
 
   var last_frame = (await Window.next_frame()).round()
   loop {

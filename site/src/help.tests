@@ -6,7 +6,7 @@ with test_tabs
 test "Space begins and opens the cap, but a held key does neither twice" {
   set_time_limit(120s)
   for key in ["space", "enter"] {
-    tab = open_game()
+    tab = open_game(browser: key)
     tab.key_down(key)
     grow_to(tab, 3)
     tab.key_repeat(key)

@@ -30,6 +30,8 @@ test "a journey can be shared, and its distance is kept for that meadow alone" {
   tab.reload()
   expect tab.texts(css(".meadow")) == other
   tab.visit("/?meadow=1")
+  wait(1s)
+  tab.click("Try this meadow again")
   expect tab.texts(css(".meadow")) == ["Meadow 1, best 1.25 m"]
 }
 

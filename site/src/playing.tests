@@ -1,6 +1,8 @@
 // Steps that the page tests share.
+import json
 import test_tabs { BrowserTab, css, open_blank_tab, wait }
 import ./rules/journey { Journey }
+import ./rules/kept { KeptJourney }
 import ./rules/meadow { Meadow }
 
 pub fn open_game(address: Str = "/?meadow=1", browser: Str = "tab") -> BrowserTab {
@@ -14,6 +16,19 @@ pub fn open_game(address: Str = "/?meadow=1", browser: Str = "tab") -> BrowserTa
 pub fn begin() -> BrowserTab {
   tab = open_game()
   tab.click("Begin")
+  tab
+}
+
+pub fn keep(tab: BrowserTab, journey: Journey, is_on_ending: Bool = false) {
+  kept = json.encode(KeptJourney.of(journey, is_on_ending))
+  tab.store(:local, "journey-{journey.meadow.number}", kept)
+}
+
+// Opens the page at a journey that was left on an earlier visit, which is quicker than playing it.
+pub fn come_back_to(journey: Journey, is_on_ending: Bool = false) -> BrowserTab {
+  tab = open_game("/?meadow={journey.meadow.number}")
+  keep(tab, journey, is_on_ending: is_on_ending)
+  tab.reload()
   tab
 }
 

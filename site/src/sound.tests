@@ -9,7 +9,7 @@ test "muting is remembered, and leaves Space to the game" with test_tabs {
   tab.press("space")
   expect tab.is_visible("Drifting…")
 
-  tab.reload()
+  tab.visit("/?meadow=2")
   tab.click("Begin")
   expect tab.is_visible("Unmute")
   tab.press("m")

@@ -39,6 +39,7 @@ pub proof fn the_nights_add_up(journey: Journey) {
 // The nights before any mushroom add up to its place.
 proof fn earlier_nights_add_up(journey: Journey, count: Size) {
   require count <= journey.past.size
+
   spec origin = journey.nights()[count].site.origin
   claim origin >= 0
   claim journey.past[..count].sum(night => shown_for(journey.meadow, night)) == centimeters(origin)

@@ -1,0 +1,35 @@
+// Keeps the latest journey in each meadow in the browser.
+import json
+import storage
+import ./game
+import ./rules/journey { Journey }
+import ./rules/kept { KeptJourney }
+import ./rules/meadow { Meadow, MeadowNumber }
+
+// Each meadow has its own key, so tabs in different meadows never write over each other.
+fn key_for(number: MeadowNumber) -> Text { "journey-{number}" }
+
+// The meadow's journey and whether it was left on the ending, unless it's missing or damaged.
+pub fn find(meadow: Meadow) -> (Journey, Bool)? {
+  kept = try json.try_decode<KeptJourney>(try Storage.get(:local, key_for(meadow.number)))
+  (try kept.replay(meadow), kept.is_on_ending)
+}
+
+// A slot's key can't change, so each meadow needs a Keeper of its own.
+pub view Keeper(number: MeadowNumber) {
+  live slot = storage.slot<KeptJourney?>(key_for(number), none)
+
+  // Only the wind moves at dawn, so a tab that's left there doesn't save over another's journey.
+  live moment = if game.stage == :settled { none } else { some(game.journey.tonight.clock) }
+
+  // A phone may drop the page with no warning, so this saves in every frame.
+  task save {
+    run while game.screen != :cover and not game.has_come_back
+    restart on game.screen, game.stage, @moment
+
+    @slot.set(KeptJourney.of(game.journey, game.screen == :ending))
+
+    // What was saved before is now out of date, and would give water back or take back a press.
+    if @slot.has_failed { _ = Storage.set(:local, key_for(number), none) }
+  }
+}

@@ -1,0 +1,194 @@
+import test_tabs { BrowserTab, css, wait }
+import ./playing {
+  Lockstep, come_back_to, grow_to, keep, open_game, play_night, spores_left, wait_for_dawn,
+}
+import ./rules/journey { played }
+
+with test_tabs
+
+fn begin_meadow_8() -> BrowserTab {
+  tab = open_game("/?meadow=8")
+  tab.click("Begin")
+  tab
+}
+
+// The dawn after opening at 16 and then 40 drops in meadow 8.
+fn check_second_dawn(tab: BrowserTab) {
+  expect tab.texts(css(".progress p, .dawn h2, .dawn dd"))
+    == ["Night 2 of 7", "4.79 m", "A spore took root 0.76 m away", "12", "32", "1", "15"]
+  expect tab.is_visible("Next night")
+}
+
+test "a night stands still where it was left, goes on from there, and comes back at its dawn" {
+  set_time_limit(4m)
+  tab = begin_meadow_8()
+  play_night(tab, 16)
+  tab.click("Next night")
+  grow_to(tab, 30)
+  tab.reload()
+  for _ in 1..=2 {
+    expect tab.texts(css(".progress p, .water span, .main-button"))
+      == ["Night 2 of 7", "4.03 m", "Stalk 30 drops", "Spores 70", "Continue"]
+    wait(10s)
+  }
+
+  tab.double_click("Continue")
+  expect tab.is_visible("Open the parasol")
+  play_night(tab, 40)
+  check_second_dawn(tab)
+  tab.reload()
+  check_second_dawn(tab)
+  tab.click("Next night")
+  expect tab.texts(css(".progress p")) == ["Night 3 of 7", "4.79 m"]
+}
+
+test "spores that were in the air land once each, and their cap can't be opened again" {
+  set_time_limit(4m)
+  tab = begin_meadow_8()
+  grow_to(tab, 50)
+  tab.click("Open the parasol")
+  wait(3s)
+  whereabouts = tab.texts(css(".advice"))
+  expect not whereabouts[0].contains(" 0 in the air")
+  tab.reload()
+  expect tab.texts(css(".advice")) == whereabouts
+  tab.click("Continue")
+  wait(1s)
+  tab.press("space")
+  expect tab.is_visible("Drifting…")
+  wait_for_dawn(tab)
+  expect tab.texts(css(".distance, .landed, .dawn dd"))
+    == ["1.42 m", "50 spores landed", "12", "28", "10", "0"]
+}
+
+// The words, the gauges, and where the map has each gust and spore.
+fn shown(tab: BrowserTab) -> (List<Text>, List<F64>, Text?) {
+  (
+    tab.texts(css(".progress, .advice, .forecast, .gauge")),
+    tab.bounding_boxes(css(".lookout path")).map(box => box.x),
+    tab.attribute(css(".lookout .spores"), "d"),
+  )
+}
+
+fn check_reload(tab: BrowserTab) {
+  before = shown(tab)
+  tab.reload()
+  wait(500ms)
+  expect shown(tab) == before
+  expect tab.is_focused("Continue") and tab.is_enabled("Continue")
+  tab.press("space")
+}
+
+test "from Begin onward, a reload just after a press or between two frames changes nothing" {
+  set_time_limit(4m)
+  tab = begin_meadow_8()
+  check_reload(tab)
+  grow_to(tab, 16)
+  check_reload(tab)
+  wait(600ms)
+  tab.click("Open the parasol")
+  expect spores_left(tab) == 84
+  for _ in 0..3 {
+    check_reload(tab)
+    wait(3s)
+  }
+
+  wait_for_dawn(tab)
+  tab.click("Next night")
+  check_reload(tab)
+  expect tab.texts(css(".progress p")) == ["Night 2 of 7", "4.03 m"]
+}
+
+// In meadow 8, this is the first night with 30 drops in the stalk.
+fn rising() -> Journey {
+  var journey = Journey(Meadow(8))
+  journey.advance(1_500 + 30 * 130)
+  journey
+}
+
+test "however Continue is pressed twice, the cap stays shut and no moment is lost" {
+  set_time_limit(4m)
+  (tab, way) = (come_back_to(rising()), each("button", "picture", "space", "enter"))
+  for pause in [500ms, 100ms] {
+    match way {
+      "button" => tab.tap(css(".main-button"))
+      "picture" => tab.click(css(".stage"))
+      else => tab.press(way)
+    }
+
+    wait(pause)
+    expect tab.is_visible("Open the parasol") and spores_left(tab) == 70
+  }
+
+  wait(1s)
+  expect spores_left(tab) < 70
+}
+
+test "closing the help doesn't set a night going that has come back" {
+  tab = come_back_to(rising())
+  tab.press("p")
+  tab.press("escape")
+  wait(2s)
+  expect tab.is_visible("Continue") and spores_left(tab) == 70
+}
+
+test "two tabs on one meadow each play their own journey, and the last to save is kept" {
+  set_time_limit(4m)
+  (first, second) = (open_game("/?meadow=8"), open_game("/?meadow=8"))
+  for tab in [first, second] { tab.click("Begin") }
+  grow_to(first, 16)
+  first.click("Open the parasol")
+  play_night(second, 50)
+  wait_for_dawn(first)
+  expect first.texts(css(".distance")) == ["4.03 m"]
+    and second.texts(css(".distance")) == ["1.42 m"]
+
+  // The second is still at its dawn, where it has nothing more to save.
+  first.click("Next night")
+  first.press("p")
+  wait(1s)
+  second.reload()
+  expect second.texts(css(".progress p")) == ["Night 2 of 7", "4.03 m"]
+}
+
+test "a kept journey that's damaged or impossible is ignored, and so is its distance" {
+  set_time_limit(4m)
+  tab = come_back_to(played(Meadow(8), [16, 76, 16, 52, 76, 28, 58]), is_on_ending: true)
+  expect tab.is_visible("23.21 m in 7 nights")
+  kept = tab.stored(:local, "journey-8") else panic("the journey was kept")
+  for best in [23_206, 1_000] {
+    bests = "\{\"distances\":[[8,{best}]]}"
+    tab.store(:local, "bests", bests)
+    for damaged in [
+      "nonsense",
+      "null",
+      kept[..kept.size / 2],
+      kept.replace(`"past":[`, `"past":[{"stalk_water":16,"is_open":true,"clock":40000},`),
+      kept.replace(`"stalk_water":58`, `"stalk_water":101`),
+    ] {
+      tab.store(:local, "journey-8", damaged)
+      tab.reload()
+      expect tab.is_visible("Begin") and tab.stored(:local, "bests") == bests
+      expect tab.is_visible(
+        if best == 1_000 { "Meadow 8, best 1.00 m" } else { "Meadow 8, best 23.21 m" }
+      )
+    }
+  }
+
+  tab.click("Begin")
+  tab.reload()
+  expect tab.is_visible("Continue")
+}
+
+test "if the browser can't save, the game says so once and plays on, and no old save comes back" {
+  set_time_limit(4m)
+  tab = begin_meadow_8()
+  grow_to(tab, 5)
+  tab.set_storage_full(true)
+  wait(250ms)
+  tab.click("Dismiss")
+  play_night(tab, 16)
+  expect tab.is_visible("A spore took root 4.03 m away") and not tab.is_visible("Dismiss")
+  tab.reload()
+  expect tab.is_visible("Begin")
+}
