@@ -8,6 +8,11 @@
   padding: 0 1.25rem 1.1rem;
 }
 
+/* Two buttons share the room of one, so the picture keeps its size. */
+.buttons { display: flex; gap: 0.6rem; width: 15rem }
+.main-button { flex: 1; width: auto; padding-inline: 0; white-space: nowrap }
+.start-again { flex: none; height: auto; padding-inline: 0.9rem; border-radius: 2rem; touch-action: manipulation }
+
 .gauge p {
   display: flex;
   justify-content: space-between;
@@ -29,7 +34,7 @@
 @media (max-width: 40rem) {
   .dock { grid-template-columns: 1fr 1fr; padding-inline: 0.75rem }
   .gauge p { font-size: 0.75rem }
-  .main-button { order: 1; grid-column: 1 / -1; width: 100% }
+  .buttons { order: 1; grid-column: 1 / -1; width: 100% }
 }
 
 @media (max-height: 30rem) {

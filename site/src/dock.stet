@@ -7,7 +7,10 @@ pub view Dock() {
   <footer class="dock">
     <Lookout meadow={game.journey.meadow} night={game.journey.tonight}/>
     <WaterGauge night={game.journey.tonight}/>
-    <MainButton/>
+    <div class="buttons">
+      <MainButton/>
+      if game.has_come_back and not game.journey.is_over() { <StartAgain/> }
+    </div>
     <Clearance/>
   </footer>
 }
@@ -33,6 +36,20 @@ view MainButton() {
     on.click={game.press()}
   >
     {@label}
+  </button>
+}
+
+// Space works this button while it has the focus, in place of the game's.
+view StartAgain() {
+  <button
+    class="start-again"
+    on.keydown.space={event.stop_propagation()}
+    on.click={
+      Window.focus("main-button")
+      game.try_again()
+    }
+  >
+    "Start again"
   </button>
 }
 

@@ -32,13 +32,17 @@ test "a night stands still where it was left, goes on from there, and comes back
     wait(10s)
   }
 
+  expect tab.is_visible("Start again")
   tab.double_click("Continue")
-  expect tab.is_visible("Open the parasol")
+  expect tab.is_visible("Open the parasol") and not tab.is_visible("Start again")
   play_night(tab, 40)
   check_second_dawn(tab)
+  expect not tab.is_visible("Start again")
   tab.reload()
   check_second_dawn(tab)
+  expect tab.is_visible("Start again")
   tab.click("Next night")
+  expect not tab.is_visible("Start again")
   expect tab.texts(css(".progress p")) == ["Night 3 of 7", "4.79 m"]
 }
 
@@ -130,6 +134,62 @@ test "closing the help doesn't set a night going that has come back" {
   tab.press("escape")
   wait(2s)
   expect tab.is_visible("Continue") and spores_left(tab) == 70
+}
+
+test "each meadow has its own journey, and starting one again records no best" {
+  set_time_limit(4m)
+  tab = come_back_to(played(Meadow(8), [16, 40]))
+  tab.visit("/?meadow=1")
+  tab.click("Begin")
+  play_night(tab, 17)
+  tab.visit("/?meadow=8")
+  check_second_dawn(tab)
+  tab.double_click("Start again")
+  for _ in 1..=2 {
+    expect tab.texts(css(".progress p, .meadow")) == ["Night 1 of 7", "0.00 m", "Meadow 8"]
+    tab.reload()
+  }
+
+  expect tab.stored(:local, "bests") is none
+  tab.visit("/?meadow=1")
+  expect tab.texts(css(".dawn h2")) == ["A spore took root 1.25 m away"]
+}
+
+test "the keyboard can start again, and Space then belongs to the game" {
+  tab = come_back_to(rising())
+  tab.press_in("Start again", each("space", "enter"))
+  expect spores_left(tab) == 100 and tab.is_focused("Sprouting…")
+  grow_to(tab, 2)
+  tab.press("space")
+  expect tab.is_visible("Drifting…")
+}
+
+test "a finished journey comes back at its last dawn, with no offer to start again" {
+  tab = come_back_to(played(Meadow(8), [16, 100]))
+  expect tab.texts(css(".dock button")) == ["See the journey"]
+  tab.click("See the journey")
+  tab.reload()
+  expect tab.is_visible("4.03 m in 2 nights")
+  wait(1s)
+  tab.click("Try this meadow again")
+  tab.reload()
+  expect tab.texts(css(".progress p, .dock button"))
+    == ["Night 1 of 7", "0.00 m", "Continue", "Start again"]
+}
+
+test "on any screen, Start again takes no room from the picture, the gauges or the button's words" {
+  set_time_limit(120s)
+  tab = come_back_to(played(Meadow(8), [16]))
+  for (width, height) in [(360, 640), (667, 375), (1_280, 800)] {
+    tab.resize(width, height)
+    keep(tab, played(Meadow(8), [16]))
+    tab.reload()
+    expect not tab.overflows_horizontally(css("html, .dock, .dock button"))
+    expect not tab.bounding_box("Start again").overlaps(tab.bounding_box("Next night"))
+    boxes = tab.bounding_boxes(css(".stage, .gauge"))
+    tab.click("Next night")
+    expect tab.bounding_boxes(css(".stage, .gauge")) == boxes
+  }
 }
 
 test "two tabs on one meadow each play their own journey, and the last to save is kept" {
