@@ -20,6 +20,8 @@ claim before meadows.record(_, distance) { Journey.distance returned distance }
 with Lettering = CanvasLettering {}
 
 view Page() {
+  live meadow_number = game.journey.meadow.number
+
   <main
     class="dark"
     on.keydown={
@@ -28,10 +30,10 @@ view Page() {
     }
     on.pointerup={sound.wake()}
   >
-    if game.screen == :ending { <Ending/> } else { <Play/> }
+    if game.screen == :ending { <Ending key={@meadow_number}/> } else { <Play/> }
     if game.is_paused { <Help/> }
     <tooltips.Tooltips/>
-    <Keeper key={game.journey.meadow.number} number={game.journey.meadow.number}/>
+    <Keeper key={@meadow_number} number={@meadow_number}/>
   </main>
 }
 
@@ -45,7 +47,7 @@ view Play() {
     </div>
     if game.screen == :meadow { <Dock/> }
 
-    // This takes the second half of a double click that closed the help, and doesn't take focus.
+    // This takes the second half of a double click that led here, and doesn't take focus.
     if game.resume.running {
       <div class="shield" on.mousedown={event.prevent_default()}></div>
     }

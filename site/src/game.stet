@@ -64,7 +64,13 @@ pub action resume() {
 
 pub fn try_again() { begin(@journey.meadow) }
 
-pub fn try_another_meadow() { begin(Meadow(meadows.move_on(@journey.meadow.number))) }
+pub fn try_another_meadow() {
+  begin(Meadow(meadows.move_on(@journey.meadow.number)))
+  bring_back()
+
+  // The second half of a double click mustn't go on with that journey, or start it again.
+  if @has_come_back { resume() }
+}
 
 fn begin(meadow: Meadow) {
   @journey = Journey(meadow)
@@ -74,6 +80,7 @@ fn begin(meadow: Meadow) {
 
 task record_distance {
   run while @journey.is_over()
+  restart on @journey.meadow.number
 
   meadows.record(@journey.meadow.number, @journey.distance())
 }

@@ -1,4 +1,5 @@
 import test_tabs { BrowserTab, css, wait }
+import ./paint/lettering { FakeLettering, Lettering }
 import ./playing {
   Lockstep, come_back_to, grow_to, keep, open_game, play_night, spores_left, wait_for_dawn,
 }
@@ -190,6 +191,35 @@ test "on any screen, Start again takes no room from the picture, the gauges or t
     tab.click("Next night")
     expect tab.bounding_boxes(css(".stage, .gauge")) == boxes
   }
+}
+
+// A test's random numbers are the same on every run, and Another meadow leads here from meadow 8.
+const other_meadow = 2_539
+
+fn move_on_to(other: Journey, is_on_ending: Bool = false) -> BrowserTab {
+  tab = come_back_to(played(Meadow(8), [16, 100]), is_on_ending: true)
+  keep(tab, other, is_on_ending: is_on_ending)
+  wait(1s)
+  tab.double_click("Another meadow")
+  wait(1s)
+  tab
+}
+
+test "Another meadow leaves this journey kept, and brings that one back as it was" {
+  var other = Journey(Meadow(other_meadow))
+  other.advance(1_500 + 30 * 130)
+  tab = move_on_to(other)
+  expect tab.texts(css(".meadow, .water b, .dock button"))
+    == ["Meadow {other_meadow}", "30 drops", "70", "Continue", "Start again"]
+  tab.visit("/?meadow=8")
+  expect tab.is_visible("4.03 m in 2 nights")
+}
+
+test "going from one ending to another paints the other's panorama"
+    with Lettering = FakeLettering() {
+  tab = move_on_to(played(Meadow(other_meadow), [100]), is_on_ending: true)
+  expect tab.is_visible("0.00 m in 1 night") and tab.count(css("tbody tr")) == 1
+  expect Lettering.collect().last()?.text == "When to Open the Parasol · Meadow {other_meadow}"
 }
 
 test "two tabs on one meadow each play their own journey, and the last to save is kept" {

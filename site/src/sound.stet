@@ -94,5 +94,6 @@ live lead = game.journey.heir().map(heir => heir - game.journey.tonight.site.ori
 task ring_for_lead {
   restart on @lead
 
+  if game.has_come_back { return }
   if @lead is some(distance) { ring(scale[min(distance / 450, scale.size - 1)]) }
 }
