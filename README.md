@@ -46,6 +46,8 @@ brings it back, at the same moment of the night, at the same dawn, or on the end
 - An unfinished journey also offers Start again, until you go on. That records no best. Like Try this
   meadow again, it replaces the kept journey without asking.
 - Another meadow leaves the journey kept, and brings back the other meadow's if there is one.
+- From Begin onward the address names the meadow, so a reload after midnight still finds the journey.
+  For the new day's meadow, open the page without `?meadow=`.
 - Two tabs on one meadow each play their own journey, and the last to save is kept. A tab saves as
   its night goes on and at each press, but not while it's left at a dawn or on the ending.
 - A kept journey that's damaged, or couldn't have been played, is ignored.

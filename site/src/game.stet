@@ -78,6 +78,14 @@ fn begin(meadow: Meadow) {
   @has_come_back = false
 }
 
+// A reload has to open the journey's own meadow, even if midnight has brought a new one.
+task name_meadow {
+  run while @screen != :cover
+  restart on @journey.meadow.number
+
+  meadows.put_in_address(@journey.meadow.number)
+}
+
 task record_distance {
   run while @journey.is_over()
   restart on @journey.meadow.number

@@ -222,6 +222,20 @@ test "going from one ending to another paints the other's panorama"
   expect Lettering.collect().last()?.text == "When to Open the Parasol · Meadow {other_meadow}"
 }
 
+// A test's clock starts on the day of meadow 60.
+test "a journey in the day's meadow survives a reload after midnight" {
+  tab = open_game("/")
+  tab.click("Begin")
+  grow_to(tab, 3)
+  tab.hide()
+  wait(24h)
+  tab.reload()
+  tab.show()
+  expect tab.texts(css(".meadow, .water b")) == ["Meadow 60", "3 drops", "97"]
+  tab.visit("/")
+  expect tab.is_visible("Meadow 61") and tab.is_visible("Begin")
+}
+
 test "two tabs on one meadow each play their own journey, and the last to save is kept" {
   set_time_limit(4m)
   (first, second) = (open_game("/?meadow=8"), open_game("/?meadow=8"))

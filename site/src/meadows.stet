@@ -26,12 +26,12 @@ pub fn requested() -> MeadowNumber {
   1 + days.floor_mod(meadow_count)
 }
 
-// Picks a different meadow, and puts it in the address so that a reload keeps it.
+// Picks a different meadow.
 pub fn move_on(from: MeadowNumber) -> MeadowNumber {
-  number = 1 + (from + Random.below(meadow_count - 1)) % meadow_count
-  router.replace("?meadow={number}")
-  number
+  1 + (from + Random.below(meadow_count - 1)) % meadow_count
 }
+
+pub fn put_in_address(number: MeadowNumber) { router.replace("?meadow={number}") }
 
 pub fn link(number: MeadowNumber) -> Text {
   "{window.location.origin}{window.location.pathname}?meadow={number}"
