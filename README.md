@@ -109,6 +109,16 @@ before it, and so is the one that's quoted for the night's best moment.
   the forecast, and that spores fly in that same wind. Only the map gives the full four seconds.
   The picture gives about two on a laptop, and less than one on an upright phone.
 
+**A reload changes nothing about a journey.** It never gives water back, takes back a press, or loses
+or repeats a spore. The same presses in the same meadow always land the same spores.
+
+- Proved: Any journey that's written down and played back is exactly what it was, with every night's
+  time, stalk, gusts and spores. Whatever is found in storage either is refused, or comes back with
+  just the nights, stalks and times that it lists, as a journey that keeps all the rules above. Only
+  one that's over comes back on the ending.
+- Only tested: That the page saves at each press and frame, and reads back what it saved. Continue,
+  Start again, two tabs, and a browser that can't save.
+
 The proofs are about calls that return, and don't rule out a panic. Apart from the number of beads,
 nothing about the drawing, the words or the controls is proved. The claims about the best and the beads
 rest on Stet's experimental model of a page. The physics is only tested: height and gusts both carry

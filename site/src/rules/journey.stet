@@ -2,7 +2,7 @@
 import ./census { farthest_on_damp, is_farthest_on_damp }
 import ./flight { Site, Spore }
 import ./meadow { Meadow }
-import ./night { Night }
+import ./night { Night, shed }
 import ./wind { Wind }
 
 pub const most_nights = 7
@@ -26,6 +26,11 @@ pub type Journey {
   }
   // No night is left with a spore in the air.
   claim every night in @past { night.stage() == :settled }
+  // The meadow and the presses decide every wind and every spore, so a journey can be played again.
+  claim every i, night in @past {
+    has_its_wind(@meadow, i, night) and has_its_spores(@meadow, night)
+  }
+  claim has_its_wind(@meadow, @past.size, @tonight) and has_its_spores(@meadow, @tonight)
   // Nothing changes the meadow or an earlier night, or takes back a distance that has been won.
   claim every method { identical(@meadow, old @meadow) }
   claim every method {
@@ -43,7 +48,15 @@ spec fn is_same_night(earlier: Night, later: Night) -> Bool {
     and (not earlier.is_open or (later.is_open and identical(later.spores, earlier.spores)))
 }
 
-spec fn is_at_dusk(night: Night) -> Bool {
+spec fn has_its_wind(meadow: Meadow, nights_before: Int, night: Night) -> Bool {
+  identical(night.site, dusk(meadow, nights_before, night.site.origin).site)
+}
+
+pub spec fn has_its_spores(meadow: Meadow, night: Night) -> Bool {
+  not night.is_open or identical(night.spores, shed(meadow, night.site, night.stalk_water))
+}
+
+pub spec fn is_at_dusk(night: Night) -> Bool {
   night.clock == 0 and night.stalk_water == 0 and not night.is_open
 }
 

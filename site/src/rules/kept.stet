@@ -1,7 +1,7 @@
 // A journey as the browser keeps it. That's only the presses and the times, and bringing it back
 // plays them again, so nothing can come back that the rules wouldn't have allowed.
 import json { Json }
-import ./journey { Journey }
+import ./journey { Journey, has_its_spores, is_at_dusk }
 import ./meadow { Meadow }
 import ./night { Drops, Night, time_after }
 
@@ -16,6 +16,9 @@ fn KeptNight.of(night: Night) -> KeptNight {
 }
 
 pub fn KeptJourney.of(journey: Journey, is_on_ending: Bool) -> KeptJourney {
+  claim result.past.size == journey.past.size
+  claim every i, night in journey.past { result.past[i] == KeptNight.of(night) }
+
   past = journey.past.map(KeptNight.of)
   KeptJourney { past, tonight: KeptNight.of(journey.tonight), is_on_ending }
 }
@@ -29,9 +32,37 @@ pub fn KeptJourney.replay(self, meadow: Meadow) -> Journey? {
 
   claim if result is some(journey) and @is_on_ending { journey.is_over() }
 
+  // Any journey that was kept comes back exactly as it was, with every gust and spore.
+  claim every left: Journey {
+    if was_kept(left, meadow, self) { identical(result, some(left)) }
+  }
+
   var journey = Journey(meadow)
-  for night in @past {
-    if not replay_night(edit journey, night) or not journey.can_go_on() { return none }
+  for i, night in @past {
+    invariant identical(journey.meadow, meadow) and is_at_dusk(journey.tonight)
+    invariant journey.past.size == i
+    invariant every k in 0..i { KeptNight.of(journey.past[k]) == @past[k] }
+    invariant every left: Journey {
+      if was_kept(left, meadow, self) {
+        identical(journey.past, left.past[..i])
+          and identical(journey.tonight.site, left.nights()[i].site)
+      }
+    }
+
+    is_as_kept = replay_night(edit journey, night)
+    prove every left: Journey {
+      if was_kept(left, meadow, self) { identical(journey.tonight, left.past[i]) }
+    }
+
+    prove every left: Journey {
+      if was_kept(left, meadow, self) {
+        journey.can_go_on() and journey.heir() == left.nights()[i + 1].site.origin
+      }
+    } by {
+      if was_kept(left, meadow, self) { same_dawn_same_heir(journey, left) }
+    }
+
+    if not is_as_kept or not journey.can_go_on() { return none }
     journey.go_on()
   }
 
@@ -40,8 +71,35 @@ pub fn KeptJourney.replay(self, meadow: Meadow) -> Journey? {
   journey
 }
 
+// No night's clock gets near the largest Size, which is two million years.
+spec fn was_kept(journey: Journey, meadow: Meadow, kept: KeptJourney) -> Bool {
+  identical(journey.meadow, meadow)
+    and KeptJourney.of(journey, kept.is_on_ending) == kept
+    and (journey.is_over() or not kept.is_on_ending)
+    and every night in journey.nights() { night.clock <= 1 << 56 }
+}
+
+// A journey that's at one of another's earlier dawns can go on, and to the same place.
+proof fn same_dawn_same_heir(journey: Journey, left: Journey) {
+  require identical(journey.meadow, left.meadow) and journey.past.size < left.past.size
+  require identical(journey.tonight, left.past[journey.past.size])
+  claim journey.can_go_on() and journey.heir() == left.nights()[journey.past.size + 1].site.origin
+}
+
 // Plays tonight from dusk, and returns whether it came out as it was kept.
 fn replay_night(edit journey: Journey, night: KeptNight) -> Bool {
+  proved require is_at_dusk(journey.tonight)
+  claim identical(journey.meadow, old journey.meadow) and identical(journey.past, old journey.past)
+  claim result == (KeptNight.of(journey.tonight) == night)
+  claim every left: Night {
+    if KeptNight.of(left) == night
+        and left.clock <= 1 << 56
+        and identical(left.site, old journey.tonight.site)
+        and has_its_spores(journey.meadow, left) {
+      identical(journey.tonight, left)
+    }
+  }
+
   if night.is_open {
     journey.advance(time_after(night.stalk_water))
     journey.open_cap()

@@ -49,6 +49,12 @@ pub type Night {
   claim every spore in @spores { spore.place >= @site.origin }
   // Until the cap opens, the stalk drinks a drop every 130 ms, however the frames fall.
   claim if not @is_open { @stalk_water == max(@clock - 1_500, 0) / 130 }
+  // No cap is open before its stalk has had time to grow, or shut once the water has gone.
+  claim if @is_open {
+    @clock >= 1_500 + 130 * @stalk_water
+  } else {
+    @clock >= 0 and @stalk_water < 100
+  }
   // The stalk never gives water back, and once the cap is open nothing can be traded.
   claim every method { @stalk_water >= old @stalk_water }
   claim every method {
