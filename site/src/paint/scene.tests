@@ -1,5 +1,6 @@
-import test_tabs { css }
-import ../playing { Lockstep }
+import test_tabs { BrowserTab, css, wait }
+import ../playing { Lockstep, come_back_to }
+import ../rules/journey { played }
 import ./framing { frame }
 import ./lettering { FakeLettering, Lettering, Writing, check_counts, counts_in, tally }
 
@@ -49,5 +50,29 @@ test "in every frame, the picture counts just those of tonight's spores that are
     expect writings.last()?.text == flag
     expect play.tab.is_visible("A spore took root {flag} away")
     expect play.tab.is_visible("{spores} spores landed")
+  }
+}
+
+// What's written in a picture of the dawn, once the report and the camera have come to rest.
+fn read_dawn(tab: BrowserTab, width: Int, height: Int) -> List<Writing> {
+  tab.resize(width, height)
+  wait(3s)
+  _ = Lettering.collect()
+  wait(250ms)
+  Set.of(Lettering.collect()).keys()
+}
+
+test "on an upright phone, a short flight's dawn shows the parent, its count and the flag" {
+  set_time_limit(120s)
+  tab = come_back_to(played(Meadow(8), [50]))
+  for (width, height) in [(390, 800), (360, 640)] {
+    writings = read_dawn(tab, width, height)
+    (count, flag) = (writings[0], writings[writings.size - 1])
+    expect count.text == "3" and count.x > 11 and flag.text == "1.42 m" and flag.x < width - 32
+
+    // The parent stands just upwind of its patch's middle, and the count is 56 pixels underground.
+    stalk =
+      List.filled_by(10, i => tab.color_at(css(".stage"), F64(count.x - i), F64(count.y - 66)))
+    expect stalk.any(color => color.r > 170)
   }
 }
