@@ -76,3 +76,20 @@ test "on an upright phone, a short flight's dawn shows the parent, its count and
     expect stalk.any(color => color.r > 170)
   }
 }
+
+test "on any phone, the dawn report covers neither the parent's cap nor the flag" {
+  set_time_limit(4m)
+  journey = played(Meadow(8), [each(50, 87, 92)])
+  tab = come_back_to(journey)
+  (patch, _) = tally(journey.meadow, [journey.tonight])[0]
+  for (width, height) in [(360, 640), (375, 667), (412, 732), (667, 375)] {
+    writings = read_dawn(tab, width, height)
+
+    // The first count and the flag give the picture's scale. The flag's words are 58 pixels up.
+    (count, flag) = (writings[0], writings[writings.size - 1])
+    scale = F64(flag.x - count.x) / F64(journey.distance() - (patch.from + patch.to) / 2)
+    cap_top = F64(flag.y + 58) - scale * F64(journey.tonight.height() + 40)
+    report = tab.bounding_box(css(".dawn"))
+    expect report.y + report.height < min(cap_top, F64(flag.y - 16))
+  }
+}
