@@ -12,10 +12,6 @@ It's written in Stet, whose pages are experimental. It has only been tried in Ch
     stet prove
     stet release        # writes the site to site/dist
 
-## Open questions
-
-- Do very small windows matter? At 568 by 320, the dawn report covers most of the picture.
-
 ## Playing
 
 Press Space, the button or the picture to open the cap. P pauses and explains, and M mutes.
@@ -55,6 +51,14 @@ brings it back, at the same moment of the night, at the same dawn, or on the end
   back to an earlier save. Stet's own notice says that the save failed, and lies over a phone's
   button until it's dismissed. The picture still takes a press.
 - If the whole browser is killed, and not just the page, it may lose the last minute's saves.
+
+## Small windows
+
+The smallest windows that matter are 360 by 640 upright and 667 by 375 sideways. From those sizes up,
+these hold, and are only tested:
+
+- When the new mushroom is 2 m away or less, the picture at dawn shows its flag, its parent, and the
+  counts from the parent's patch to its own.
 
 ## The rules, and how they're checked
 

@@ -22,7 +22,7 @@ dd { margin: 0; color: var(--cream); font-size: 1.15rem; font-weight: 700; line-
 .pond { color: #5d93d6 }
 
 @media (max-width: 44rem) {
-  .dawn { flex-direction: column; width: min(100%, 24rem); padding: 0.7rem 0.9rem }
+  .dawn { flex-direction: column; gap: 0.35rem; width: min(100%, 24rem); padding: 0.55rem 0.9rem }
   h2 { font-size: 1.15rem }
   dl { gap: 0.4rem }
 }

@@ -1,5 +1,6 @@
 // The canvas, and the loop that paints it.
 import browser
+import page
 import ./game
 import ./paint/brush { Pen }
 import ./paint/framing { frame, glide }
@@ -24,7 +25,9 @@ fn animate(canvas: HTMLCanvasElement) {
   loop {
     now = (await Window.next_frame()) / 1000.0
     (width, height) = fit(canvas, pen)
-    camera = glide(camera, frame(game.journey, width, height), easing(3.2, now - last_frame))
+    covered = page.rect(".dawn").map(report => report.y + report.height) else 0.0
+    framed = frame(game.journey, width, height, covered: covered)
+    camera = glide(camera, framed, easing(3.2, now - last_frame))
     if game.screen == :cover {
       paint_poster(pen, width, height, posed, now)
     } else {

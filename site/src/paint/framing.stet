@@ -1,5 +1,6 @@
 // Where the camera should look.
 import ../rules/curves { mix }
+import ../rules/gains { gain }
 import ../rules/journey { Journey }
 import ./camera { Camera }
 
@@ -13,7 +14,18 @@ const widest = 0.42
 // This many millimeters are kept in view on each side of whatever is being followed.
 const margin = 330.0
 
-pub fn frame(journey: Journey, width: F64, height: F64) -> Camera {
+// After a flight of up to this many millimeters, it draws back as far as it takes to show the
+// parent.
+const short_flight = 2_000
+
+// An open cap rises this many millimeters above its stalk.
+const cap_rise = 50.0
+
+// With fewer pixels than this under the dawn report, a mushroom that fit would be too small to see.
+const least_headroom = 60.0
+
+// The dawn report reaches `covered` pixels down the picture.
+pub fn frame(journey: Journey, width: F64, height: F64, covered: F64 = 0.0) -> Camera {
   night = journey.tonight
   origin = F64(night.site.origin)
   close = close_on(origin, width, height)
@@ -22,12 +34,19 @@ pub fn frame(journey: Journey, width: F64, height: F64) -> Camera {
   leader = night.spores.map(spore => spore.position(night.clock + 400).x).max() else origin
   match night.stage() {
     :sprouting | :rising => close
-    :drifting => take_in(close, origin, leader, closest: 0.95)
+    :drifting => take_in(close, origin, leader, farthest: widest, closest: 0.95)
     :settled => {
       // Spores that overshot the heir are shown only as far as the parent stays in view too.
       room = width / (widest * close.scale) - 2.0 * margin
       last = max(F64(journey.distance()), min(leader, origin + room))
-      take_in(close, origin, last, closest: 0.6)
+      if gain(night.site.origin, journey.distance()) > short_flight {
+        return take_in(close, origin, last, farthest: widest, closest: 0.6)
+      }
+
+      headroom = close.ground - covered
+      under_report = headroom / (F64(night.height()) + cap_rise) / close.scale
+      closest = if headroom < least_headroom { 0.6 } else { min(0.6, under_report) }
+      take_in(close, origin, last, farthest: 0.0, closest: closest)
     }
   }
 }
@@ -39,9 +58,10 @@ fn close_on(place: F64, width: F64, height: F64) -> Camera {
 }
 
 // Draws back to show both places. If they're too far apart for that, it keeps `to` in view.
-fn take_in(close: Camera, from: F64, to: F64, closest: F64) -> Camera {
+// `farthest` and `closest` are shares of the close view's scale.
+fn take_in(close: Camera, from: F64, to: F64, farthest: F64, closest: F64) -> Camera {
   fitting = close.width / (to - from + 2.0 * margin)
-  scale = fitting.clamp(widest * close.scale, closest * close.scale)
+  scale = fitting.clamp(farthest * close.scale, closest * close.scale)
   Camera { ..close, scale, center: max((from + to) / 2.0, to + margin - close.width / 2.0 / scale) }
 }
 
