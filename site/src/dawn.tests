@@ -1,5 +1,7 @@
 import test_tabs { css, wait }
-import ./playing { begin, grow_to, play_night, wait_for_dawn }
+import ./playing { begin, come_back_to, grow_to, play_night, wait_for_dawn }
+import ./rules/journey { played }
+import ./rules/meadow { Meadow }
 
 with test_tabs
 
@@ -54,4 +56,13 @@ test "hindsight marks the chosen moment, and shows what a later one would have w
 
   // The best moment is at 71 drops, which is 55 drops later.
   expect tab.texts(css("figcaption")) == ["Opening 7.2 s later would have reached 4.01 m."]
+}
+
+// A test can't see where a line of plain text breaks, so the figure has to be an element.
+test "at 360 wide, the report keeps 4.08 m on one line" {
+  tab = come_back_to(played(Meadow(8), [50]))
+  tab.resize(360, 640)
+  wait(1s)
+  expect tab.texts(css("figcaption")) == ["Opening 3.9 s earlier would have reached 4.08 m."]
+  expect tab.bounding_box(css("figcaption *", showing: "4.08 m")).height < 20.0
 }
