@@ -3,6 +3,7 @@ import ./hindsight_chart { HindsightChart }
 import ./rules/census { Census }
 import ./rules/journey { Journey }
 import ./rules/meadow { Ground }
+import ./sentence { Sentence }
 import ./words
 
 pub view DawnReport(journey: Journey) {
@@ -10,7 +11,7 @@ pub view DawnReport(journey: Journey) {
 
   <section class="dawn" aria-label="The night's report">
     <div role="status">
-      <h2>{words.outcome(journey)}</h2>
+      <h2><Sentence text={words.outcome(journey)}/></h2>
       <p class="landed">"{@counts.total().with_noun("spore", "spores")} landed"</p>
       <dl>
         for ground in Ground.all {

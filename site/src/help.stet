@@ -2,6 +2,7 @@
 import widgets/dialog
 import widgets/shortcuts
 import ./game
+import ./sentence { Sentence }
 import ./sound
 
 type Shortcut = press | help | sound
@@ -44,7 +45,8 @@ pub view Help() {
       <p>"Send your line of mushrooms as far across the meadow as you can in seven nights."</p>
       <ul>
         <li>
-          <b>"Water. "</b>"Each of a night’s 100 drops makes either 3 mm of stalk or one spore."
+          <b>"Water. "</b>
+          <Sentence text="Each of a night’s 100 drops makes either 3 mm of stalk or one spore."/>
         </li>
         <li>
           <b>"Grass. "</b>

@@ -3,6 +3,7 @@
 import ./rules/hindsight { reach }
 import ./rules/meadow { Meadow }
 import ./rules/night { Night, night_water, sprouting_time, time_per_drop }
+import ./sentence { Sentence }
 import ./words
 
 const chart_height = 30.0
@@ -24,7 +25,7 @@ pub view HindsightChart(meadow: Meadow, night: Night) {
       if @reaches.size < night_water {
         "If you had opened at another moment…"
       } else {
-        {words.hindsight(night.site.origin, @reaches, night.stalk_water)}
+        <Sentence text={words.hindsight(night.site.origin, @reaches, night.stalk_water)}/>
       }
     </figcaption>
     <svg
