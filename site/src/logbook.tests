@@ -2,6 +2,7 @@ import test_tabs { BrowserTab, css }
 import ./playing { come_back_to }
 import ./rules/journey { played }
 import ./rules/meadow { Meadow }
+import ./rules/night { Drops }
 
 with test_tabs
 
@@ -13,4 +14,27 @@ test "at 360 by 640, the seven nights fit on one screen" {
   tab = seven_nights()
   tab.resize(360, 640)
   expect tab.count(css("tbody tr")) == 7 and tab.bounding_box(css(".logbook")).height < 640.0
+}
+
+const windows = [
+  (360, 640), (390, 800), (500, 700), (667, 375), (720, 900), (800, 600), (1_280, 800),
+]
+
+test "in any window, the logbook has every heading and figure on one screen, however it's sorted" {
+  set_time_limit(4m)
+
+  // The second has the widest figures: 100 spores, 100 drops and None rooted.
+  stalks: List<Drops> = each([16, 76, 16, 52, 76, 28, 58], [0, 16, 100])
+  tab = come_back_to(played(Meadow(8), stalks), is_on_ending: true)
+  cells = tab.texts(css("th, td"))
+  expect cells.size == 8 * (1 + stalks.size)
+  for (width, height) in windows {
+    tab.resize(width, height)
+    expect tab.texts(css("th, td")).sorted() == cells.sorted()
+    expect tab.bounding_box(css(".logbook")).height < F64(height)
+    for column in [2, 8] {
+      expect not tab.overflows_horizontally(css("html, .logbook, .logbook > *, th, td"))
+      tab.click(css("thead th:nth-child({column}) button"))
+    }
+  }
 }
