@@ -5,5 +5,5 @@ h1 { margin: 0; color: var(--gold); font: 600 clamp(1.9rem, 5vw, 2.9rem)/1.15 va
 p { margin: 0.25rem 0 0; color: var(--faded) }
 
 .choices { display: flex; flex-wrap: wrap; justify-content: center; gap: 0.6rem; padding-inline: 1rem }
-.logbook { --background: var(--earth); width: min(100% - 2rem, 56rem); margin-inline: auto }
+.logbook { --background: var(--earth); width: min(100% - clamp(0.5rem, 10vw - 2rem, 2rem), 56rem); margin-inline: auto }
 .best { margin: 0; text-align: center }

@@ -46,11 +46,15 @@ pub view Logbook(journey: Journey) {
   ]
   live table = data_table.table(@rows, entry => "{entry.night}", @columns)
 
-  <data_table.Table table={@table} label="Night by night">
+  <data_table.Table table={@table} label="Night by night" cards={false} class="nights">
     view cell(entry, field) {
       match field {
         "night" => "Night {entry.night}"
-        "distance" => "{entry.distance.map(words.meters) else "None rooted"}"
+        "distance" => if entry.distance is some(distance) {
+          {words.meters(distance)}
+        } else {
+          <span class="none">"None rooted"</span>
+        }
         else => "{@table.cell_text(entry, field)}"
       }
     }

@@ -1,0 +1,23 @@
+/* A night keeps its one row in a small window, so the cells close up, words wrap, and the arrow of
+   a sorted column goes over its heading. */
+@media (max-width: 48rem) {
+  .nights { margin-inline: 0; padding-inline: 0 }
+  .nights :global(table) { width: 100%; min-width: 0; table-layout: auto; font-size: 0.8125rem }
+  .nights :global(:is(th, td)) { height: 2.25rem; padding: 0.15rem }
+  .nights :global(th) { vertical-align: bottom }
+  .none { display: inline-block; line-height: 1.1; white-space: normal }
+
+  .nights :global(th button) {
+    flex-direction: column-reverse;
+    align-items: end;
+    gap: 0;
+    height: auto;
+    margin: 0;
+    padding: 0;
+    border-radius: 0.25rem;
+    font-size: 0.6875rem;
+    line-height: 1.2;
+    text-align: end;
+    white-space: normal;
+  }
+}
