@@ -38,3 +38,15 @@ test "in any window, the logbook has every heading and figure on one screen, how
     }
   }
 }
+
+// The room between the table's right edge and the Distance heading, which its figures line up with.
+fn right_margin(tab: BrowserTab) -> F64 {
+  (whole, heading) = (tab.bounding_box(css("table")), tab.bounding_box(css("th:last-child span")))
+  whole.x + whole.width - heading.x - heading.width
+}
+
+test "on a laptop, the Distance column has a margin" {
+  tab = seven_nights()
+  tab.resize(1_280, 800)
+  expect right_margin(tab) >= 12.0
+}
