@@ -50,3 +50,17 @@ test "on a laptop, the Distance column has a margin" {
   tab.resize(1_280, 800)
   expect right_margin(tab) >= 12.0
 }
+
+test "in any window, no heading or figure touches the table's sides or leaves its cell" {
+  set_time_limit(120s)
+  tab = come_back_to(played(Meadow(8), [0, 16, 100]), is_on_ending: true)
+  for (width, height) in windows {
+    tab.resize(width, height)
+    whole = tab.bounding_box(css("table"))
+    for box in tab.bounding_boxes(css("table span")) {
+      expect whole.x + 2.0 < box.x and box.x + box.width < whole.x + whole.width - 5.0
+    }
+
+    expect not tab.overflows_horizontally(css("th, td"))
+  }
+}
