@@ -60,7 +60,8 @@ these hold, and are only tested:
 - When the new mushroom is 2 m away or less, the picture at dawn shows its flag, its parent, and the
   counts from the parent's patch to its own.
 - The dawn report and the help keep each figure on one line with its unit.
-- The logbook has a row for each night, and fits on one screen with no sideways scrolling.
+- The logbook has a row for each night, and fits on one screen with no sideways scrolling. Its
+  last column has a margin.
 
 ## The rules, and how they're checked
 

@@ -1,3 +1,5 @@
+.nights :global(:is(th, td):last-child) { padding-inline-end: clamp(0.375rem, 1.5vw, 1.25rem) }
+
 /* A night keeps its one row in a small window, so the cells close up, words wrap, and the arrow of
    a sorted column goes over its heading. */
 @media (max-width: 48rem) {
