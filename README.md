@@ -62,6 +62,7 @@ these hold, and are only tested:
 - The dawn report and the help keep each figure on one line with its unit.
 - The logbook has a row for each night, and fits on one screen with no sideways scrolling. Its
   last column has a margin.
+- The panorama's zoom buttons are under the picture, and cover none of it.
 
 ## The rules, and how they're checked
 

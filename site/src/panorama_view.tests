@@ -18,8 +18,10 @@ test "the zoom buttons are clear of the ground's counts and meter marks" {
 // Any part of the picture can be dragged to any part of the frame, so no control may lie on that.
 test "in any window, no button lies on the panorama or on another, and the zoom buttons work" {
   set_time_limit(120s)
-  tab = come_back_to(played(Meadow(8), [16, 100]), is_on_ending: true)
-  for (width, height) in [(360, 640), (667, 375), (800, 600), (961, 600), (1_280, 800)] {
+  tab = come_back_to(played(Meadow(8), [16, 100]), is_on_ending: true, has_touch: each(false, true))
+  for (width, height) in [
+    (360, 640), (667, 375), (800, 600), (961, 600), (1_089, 600), (1_280, 800),
+  ] {
     tab.resize(width, height)
     wait(1s)
     boxes = tab.bounding_boxes(css(".zoomable-frame, .ending button"))

@@ -5,8 +5,13 @@ import ./rules/journey { Journey }
 import ./rules/kept { KeptJourney }
 import ./rules/meadow { Meadow }
 
-pub fn open_game(address: Str = "/?meadow=1", browser: Str = "tab") -> BrowserTab {
+pub fn open_game(
+  address: Str = "/?meadow=1",
+  browser: Str = "tab",
+  has_touch: Bool = false,
+) -> BrowserTab {
   tab = open_blank_tab(browser: browser)
+  if has_touch { tab.add_touch_screen() }
   tab.resize(800, 600)
   tab.set_frame_rate(4)
   tab.visit(address)
@@ -25,8 +30,12 @@ pub fn keep(tab: BrowserTab, journey: Journey, is_on_ending: Bool = false) {
 }
 
 // Opens the page at a journey that was left on an earlier visit, which is quicker than playing it.
-pub fn come_back_to(journey: Journey, is_on_ending: Bool = false) -> BrowserTab {
-  tab = open_game("/?meadow={journey.meadow.number}")
+pub fn come_back_to(
+  journey: Journey,
+  is_on_ending: Bool = false,
+  has_touch: Bool = false,
+) -> BrowserTab {
+  tab = open_game("/?meadow={journey.meadow.number}", has_touch: has_touch)
   keep(tab, journey, is_on_ending: is_on_ending)
   tab.reload()
   tab
