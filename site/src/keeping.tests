@@ -180,7 +180,7 @@ test "a finished journey comes back at its last dawn, with no offer to start aga
 
 test "on any screen, Start again takes no room from the picture, the gauges or the button's words" {
   set_time_limit(120s)
-  tab = come_back_to(played(Meadow(8), [16]))
+  tab = come_back_to(played(Meadow(8), [16]), has_touch: each(false, true))
   for (width, height) in [(360, 640), (667, 375), (1_280, 800)] {
     tab.resize(width, height)
     keep(tab, played(Meadow(8), [16]))

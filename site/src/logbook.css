@@ -6,6 +6,7 @@
   .nights { margin-inline: 0; padding-inline: 0 }
   .nights :global(table) { width: 100%; min-width: 0; table-layout: auto; font-size: 0.8125rem }
   .nights :global(:is(th, td)) { height: 2.25rem; padding: 0.15rem }
+  .nights :global(td:last-child) { padding-inline-start: 0.6rem }
   .nights :global(th) { vertical-align: bottom }
   .none { display: inline-block; line-height: 1.1; white-space: normal }
 

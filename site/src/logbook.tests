@@ -25,7 +25,7 @@ test "in any window, the logbook has every heading and figure on one screen, how
 
   // The second has the widest figures: 100 spores, 100 drops and None rooted.
   stalks: List<Drops> = each([16, 76, 16, 52, 76, 28, 58], [0, 16, 100])
-  tab = come_back_to(played(Meadow(8), stalks), is_on_ending: true)
+  tab = come_back_to(played(Meadow(8), stalks), is_on_ending: true, has_touch: each(false, true))
   cells = tab.texts(css("th, td"))
   expect cells.size == 8 * (1 + stalks.size)
   for (width, height) in windows {

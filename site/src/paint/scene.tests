@@ -80,7 +80,7 @@ test "on an upright phone, a short flight's dawn shows the parent, its count and
 test "on any phone, the dawn report covers neither the parent's cap nor the flag" {
   set_time_limit(4m)
   journey = played(Meadow(8), [each(50, 87, 92)])
-  tab = come_back_to(journey)
+  tab = come_back_to(journey, has_touch: true)
   (patch, _) = tally(journey.meadow, [journey.tonight])[0]
   for (width, height) in [(360, 640), (375, 667), (412, 732), (667, 375)] {
     writings = read_dawn(tab, width, height)
