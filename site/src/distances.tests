@@ -1,7 +1,7 @@
 // The nights' distances, wherever they're shown.
 import test_tabs { css, wait }
 import ./paint/lettering { FakeLettering, Lettering }
-import ./playing { open_game, play_night }
+import ./playing { come_back_to, open_game, play_night }
 import ./rules/journey { played }
 import ./rules/meadow { Meadow, MeadowNumber }
 import ./rules/night { Drops }
@@ -22,6 +22,43 @@ test "a night's distance is the total after it less the total before it"
   expect tab.texts(css(".dawn dd")) == ["12", "32", "1", "15"]
   wait(250ms)
   expect Lettering.collect().last()?.text == "0.76 m"
+}
+
+// The parent is at 846 mm, which is shown as 0.85 m, and the best moment reaches 5,781, or 5.78 m.
+test "the night's best moment is quoted in the same way" with test_tabs {
+  tab = come_back_to(played(Meadow(8), [40, 40]))
+  wait(1s)
+  expect tab.texts(css("figcaption"))[0].ends_with("would have reached 4.93 m.")
+}
+
+test "seven nights add up in the logbook and the captions, and a reload brings the same ending"
+    with test_tabs, Lettering = FakeLettering() {
+  set_time_limit(10m)
+  tab = open_game("/?meadow=8")
+  tab.click("Begin")
+  for i, drops in [16, 76, 16, 52, 76, 28, 58] {
+    play_night(tab, drops)
+    _ = Lettering.collect()
+    tab.click(if i < 6 { "Next night" } else { "See the journey" })
+  }
+
+  panorama = Lettering.collect()
+  figures: List<Text> = ["4.03 m", "4.34 m", "1.91 m", "2.82 m", "2.92 m", "3.22 m", "3.97 m"]
+  expect panorama.filter_map(writing => writing.text.cut_text(" spores, ").1.map(rest => "{rest}"))
+    == figures
+  expect tab.texts(css("td:last-child")) == figures
+  expect tab.texts(css("hgroup > *"))
+    == ["23.21 m in 7 nights", "The line lives on. Of 378 spores, 43 found damp soil."]
+
+  wait(1s)
+  ending = tab.screen()
+  tab.reload()
+  wait(1s)
+  expect tab.screen() == ending and Lettering.collect() == panorama
+
+  tab.store(:local, "journey-8", "nonsense")
+  tab.reload()
+  expect tab.is_visible("Begin") and tab.is_visible("Meadow 8, best 23.21 m")
 }
 
 // The sentence's distance in centimeters, as a player would read it, or 0 if it has none.
