@@ -118,27 +118,29 @@ before it, and so is the one that's quoted for the night's best moment.
   The picture gives about two on a laptop, and less than one on an upright phone.
 
 **A reload changes nothing about a journey.** It never gives water back, takes back a press, or loses
-or repeats a spore. The same presses in the same meadow always land the same spores.
+or repeats a spore.
 
 - Proved: Any journey that's written down and played back is exactly what it was, with every night's
   time, stalk, gusts and spores. Whatever is found in storage either is refused, or comes back with
   just the nights, stalks and times that it lists, as a journey that keeps all the rules above. Only
   one that's over comes back on the ending.
-- Only tested: That the page saves at each press and frame, and reads back what it saved. Continue,
-  Start again, two tabs, and a browser that can't save.
+- Only tested: That the page saves at each press, and in each frame before dawn, and that it reads
+  back the text that it saved. Continue, Start again, two tabs, and a browser that can't save.
 
 The proofs are about calls that return, and don't rule out a panic. Apart from the number of beads,
 nothing about the drawing, the words or the controls is proved. The claims about the best and the beads
 rest on Stet's experimental model of a page. The physics is only tested: height and gusts both carry
 spores farther, and over twenty meadows, watching the wind beats each of seven fixed heights.
 
-Page tests run at four frames a second, nearly always in meadow 1. They read a canvas's text as it's
+Page tests run at four frames a second, nearly always in meadow 1 or 8. They read a canvas's text as it's
 sent to be painted, and check the ink of just one count, so they wouldn't notice if another were
 painted over. No test listens to the sound, or has the browser refuse to copy a challenge.
 
 ## The code
 
-- site/src/rules has the game and its claims, with no vars or views. Start at night.stet.
+- site/src/rules has the game and its claims, with no vars or views. Start at night.stet. A kept
+  journey is only its presses and times, so the same presses in the same meadow have to go on landing
+  the same spores. A change to the ground, the wind or the flights would change kept journeys too.
 - site/src/paint draws a journey on a canvas, and keeps no state. It writes all text through the
   `Lettering` port, so that tests can read it.
 - site/src/game.stet holds the journey that's being played. The files beside it are the views, the
