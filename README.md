@@ -30,7 +30,33 @@ Where the brief was silent, we decided that:
 - A press in a night's first second and a half, while the mushroom sprouts, does nothing.
 - After a pause, the night waits for just over half a second, and clicks and touches do nothing
   meanwhile. So a double click that closes the help doesn't open the cap.
-- The browser keeps your best finished distance in each meadow.
+- The browser keeps your best finished distance in each meadow, and the journey that set it.
+
+## The rival
+
+Every journey races a pale line of mushrooms, which is given by the drops in each night's stalk. It
+plays by your rules, in your meadow and your winds. It's the first of these that there is:
+
+1. **The challenger,** from a link such as `?meadow=8&rival=16-40-100`, where 100 is a cap that was
+   never opened. Copy a challenge writes your journey that way. Unless the link names a meadow and
+   exactly one finished journey in it, its rival is ignored, and the title screen says so.
+2. **Your best,** the journey that set this meadow's best. A best from before there were rivals has
+   to be beaten, but can't be raced.
+3. **The wild parasol,** which opens at 60 drops every night.
+
+The rival's mushroom grows and opens on your clock, and your dawn never waits for it. Its total moves
+only at dawn, when its night counts as complete, and the report then gives your lead. The water gauge
+marks its drops for tonight: from dusk for your best, and otherwise once its cap has opened, or at
+dawn. A line that has ended stays at its distance. The ending compares you with the rival's whole
+journey, and totals that show the same are level.
+
+- A journey's rival never changes, and comes back with it. One that was kept before there were rivals
+  races the wild parasol.
+- Start again and Try this meadow again keep a challenger unless that journey finished ahead of it,
+  and otherwise choose afresh. Another meadow takes no challenger along.
+- A link whose challenger isn't the kept journey's rival opens on the title screen, with a warning.
+  Nothing is lost until Begin.
+- The panorama's tour reaches your flag within 20 seconds.
 
 ## Coming back
 
