@@ -2,7 +2,7 @@
 import ./census { farthest_on_damp, is_farthest_on_damp }
 import ./flight { Site, Spore }
 import ./meadow { Meadow }
-import ./night { Night, shed }
+import ./night { Drops, Night, shed, time_after }
 import ./wind { Wind }
 
 pub const most_nights = 7
@@ -98,6 +98,13 @@ pub fn Journey.open_cap(edit self) {
   @tonight.open(@meadow)
 }
 
+// Plays tonight from dusk to dawn, with a press once the stalk has had this much water.
+pub fn Journey.play_night(edit self, stalk_water: Drops) {
+  @advance(Size(time_after(stalk_water)))
+  @open_cap()
+  @advance(Size(@tonight.time_to_dawn()))
+}
+
 // Where the next mushroom would grow, going by the spores of this night that have landed so far.
 pub fn heir_of(meadow: Meadow, night: Night) -> Int? {
   claim is_farthest_rooted(meadow, night, result)
@@ -147,6 +154,14 @@ pub fn Journey.nights(self) -> List<Night> {
 
   @past + [@tonight]
 }
+
+// The night that has this many before it, if it has begun.
+pub fn Journey.night_at(self, index: Int) -> read Night? {
+  if index == @past.size { @tonight } else { @past.get(index) }
+}
+
+// The drops in each night's stalk, which are all that the player chose.
+pub fn Journey.stalks(self) -> List<Int> { @nights().map(night => Int(night.stalk_water)) }
 
 // Where the spores of all the nights have come down.
 pub fn Journey.landed(self) -> List<Int> {

@@ -90,6 +90,12 @@ pub fn Night.height(self) -> Int {
 // When the stalk had its latest drop, which is also when an open cap began to open.
 pub fn Night.last_drop_at(self) -> Int { time_after(@stalk_water) }
 
+// The time from a cap's starting to open until it's fully open and its last spore is down.
+pub fn Night.time_to_dawn(self) -> Int {
+  last_landing = @spores.map(spore => spore.lands_at).max() else 0
+  max(opening_time, last_landing - @last_drop_at())
+}
+
 // The water that the stalk hasn't had.
 pub fn Night.spore_water(self) -> Int { night_water - @stalk_water }
 

@@ -1,0 +1,51 @@
+// The other line of mushrooms in a race. It's a journey like the player's, played to its end before
+// the race begins.
+import ./gains { centimeters }
+import ./journey { Journey }
+import ./meadow { Meadow }
+import ./night { Drops }
+
+const wild_drops = 60
+
+pub table RivalKind | label: Str {
+  challenger        | "The challenger"
+  best              | "Your best"
+  wild              | "The wild parasol"
+}
+
+pub type Rival { pub readonly kind: RivalKind, pub readonly line: Journey }
+  claim @line.is_over()
+
+// Gives none unless these are the stalks of exactly one finished journey in that meadow.
+pub fn Rival.of(kind: RivalKind, meadow: Meadow, stalks: [Int]) -> Rival? {
+  var line = Journey(meadow)
+  for stalk_water in stalks {
+    if line.is_over() { return none }
+    line.go_on()
+    line.play_night(try Drops.of(stalk_water))
+  }
+
+  if line.is_over() { Rival { kind, line } } else { none }
+}
+
+pub fn Rival.wild(meadow: Meadow) -> Rival {
+  var line = Journey(meadow)
+  while not line.is_over() {
+    line.go_on()
+    line.play_night(wild_drops)
+  }
+
+  Rival { kind: :wild, line }
+}
+
+// Where its whole journey ends.
+pub fn Rival.distance(self) -> Int { @line.distance() }
+
+// How far it had got by the player's latest dawn.
+pub fn Rival.total(self, player: Journey) -> Int {
+  dawns = player.past.size + (if player.tonight.stage() == :settled { 1 } else { 0 })
+  @line.night_at(dawns)?.site.origin else @distance()
+}
+
+// The millimeters to show for how far the player's total is ahead of the rival's.
+pub fn lead(player: Int, rival: Int) -> Int { 10 * (centimeters(player) - centimeters(rival)) }

@@ -1,0 +1,49 @@
+import ./journey { played }
+import ./meadow { MeadowNumber }
+
+fn challenger(stalks: [Int]) -> Rival? { Rival.of(:challenger, Meadow(8), stalks) }
+
+test "only the stalks of exactly one finished journey make a rival" {
+  expect challenger([16, 76, 16, 52, 76, 28, 58])?.distance() == 23_206
+  expect challenger([16, 100])?.distance() == 4_034 and challenger([22, 100])?.distance() == 4_026
+  expect challenger([100])?.distance() == 0
+  stalks: List<Int> =
+    each([], [16, 76], [16, 100, 20], [16, 101], [-1, 100], [16, 76, 16, 52, 76, 28, 58, 20])
+  expect challenger(stalks) is none
+}
+
+test "a rival is level at every dawn with a player who makes its presses, and moves only then" (
+  number: MeadowNumber,
+  choices: List<Drops>,
+) {
+  (meadow, stalks) = (Meadow(number), choices + [100])
+  finished = played(meadow, stalks)
+  rival = Rival.of(:challenger, meadow, finished.stalks()) else panic("a finished journey races")
+  expect rival.distance() == finished.distance()
+  for nights in 1..=finished.night_number() {
+    var player = played(meadow, stalks[..nights])
+    at_dawn = player.distance()
+    expect rival.total(player) == at_dawn
+    player.go_on()
+    player.advance(14_000)
+    expect rival.total(player) == at_dawn
+  }
+}
+
+test "the wild parasol goes as far as a player who always opens at 60 drops" (
+  number: MeadowNumber,
+) {
+  (wild, player) = (Rival.wild(Meadow(number)), played(Meadow(number), [60; 7]))
+  expect wild.line.stalks() == player.stalks() and wild.distance() == player.distance()
+}
+
+test "a rival whose line has ended stays at its distance" {
+  rival = challenger([16, 100]) else panic("that's a finished journey")
+  expect rival.total(Journey(Meadow(8))) == 0
+  stalks: List<Drops> = each([16], [16, 76], [16, 76, 16], [16, 76, 16, 52])
+  expect rival.total(played(Meadow(8), stalks)) == 4_034
+}
+
+test "a lead is the difference between the totals as they're shown" {
+  expect lead(4_034, 4_026) == 0 and lead(4_035, 4_034) == 10 and lead(4_034, 4_035) == -10
+}
