@@ -12,6 +12,7 @@
   --water: #7fd4ff;
   --silver: #d8efff;
   --moss: #86e8a0;
+  --pale: #e4dcff;
 }
 
 html, body, main { background: var(--earth); color: var(--cream) }

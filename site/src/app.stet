@@ -57,7 +57,7 @@ view Play() {
 view Commentary() {
   <TopBar/>
   if game.stage == :settled {
-    <DawnReport journey={game.journey}/>
+    <DawnReport journey={game.journey} rival={game.rival}/>
   } else {
     <p class="advice">{words.advice(game.journey)}</p>
   }

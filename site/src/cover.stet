@@ -1,6 +1,8 @@
 // The words on the title screen.
 import ./game
+import ./sentence { Sentence }
 import ./top_bar { MeadowName }
+import ./words
 
 pub view Cover() {
   <div class="cover">
@@ -10,6 +12,7 @@ pub view Cover() {
       "Rise above the grass, watch for a gust, and press to open. "
       "The farthest spore to find damp soil is tomorrow’s mushroom."
     </p>
+    <p class="rival"><Sentence text={words.rivals_distance(game.rival)}/></p>
     <button id="main-button" class="main-button" autofocus on.click={game.press()}>"Begin"</button>
     <MeadowName/>
   </div>

@@ -3,6 +3,7 @@ import ./keeping
 import ./meadows
 import ./rules/journey { Journey }
 import ./rules/meadow { Meadow }
+import ./rules/rival { Rival }
 
 // A hidden tab gets no frames. A longer gap counts as this many milliseconds, so the night waits.
 const longest_frame = 250
@@ -14,6 +15,7 @@ pub type Screen = cover | meadow | ending
 pub var screen = Screen.cover
 pub var is_paused = false
 pub var journey = Journey(Meadow(meadows.requested()))
+pub var rival = Rival.wild(@journey.meadow)
 
 // Whether this is a kept journey that the player has yet to go on with.
 pub var has_come_back = false
@@ -74,6 +76,7 @@ pub fn try_another_meadow() {
 
 fn begin(meadow: Meadow) {
   @journey = Journey(meadow)
+  @rival = Rival.wild(meadow)
   @screen = :meadow
   @has_come_back = false
 }

@@ -41,6 +41,9 @@ pub fn come_back_to(
   tab
 }
 
+// The player's total, the rival's name and total, and at dawn the lead.
+pub fn standings(tab: BrowserTab) -> List<Text> { tab.texts(css(".distance, header .rival, .lead")) }
+
 pub fn spores_left(tab: BrowserTab) -> Int {
   tab.texts(css(".water b"))[1].to_int() else panic("the gauge shows no number")
 }

@@ -13,6 +13,9 @@ pub view TopBar() {
         <p>"Night {game.journey.night_number()} of {most_nights}"</p>
         <p class="distance">{words.meters(game.journey.distance())}</p>
       </div>
+      <p class="rival">
+        "{game.rival.kind.label} " <b>{words.meters(game.rival.total(game.journey))}</b>
+      </p>
       <MeadowName/>
     </div>
     <div class="tools">

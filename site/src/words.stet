@@ -4,6 +4,7 @@ import ./rules/census { Census }
 import ./rules/gains { centimeters, gain, gain_of }
 import ./rules/journey { Journey }
 import ./rules/night { Night, time_per_drop }
+import ./rules/rival { Rival, lead }
 
 table gust_name(strength: Int) -> Str {
   0..=279   => "Soft gust"
@@ -53,6 +54,16 @@ pub fn outcome(journey: Journey) -> Text {
   if journey.tonight.spores.is_empty() { return "All stalk, and no spores" }
   gained = gain_of(journey.meadow, journey.tonight) else return "No spore found damp soil"
   "A spore took root {meters(gained)} away"
+}
+
+pub fn rivals_distance(rival: Rival) -> Text {
+  "Your rival: {rival.kind.label}, {meters(rival.distance())}"
+}
+
+pub fn standing(journey: Journey, rival: Rival) -> Text {
+  ahead = lead(journey.distance(), rival.total(journey))
+  if ahead == 0 { return "Level" }
+  if ahead > 0 { "{meters(ahead)} ahead" } else { "{meters(-ahead)} behind" }
 }
 
 // `reaches` has the distance from `origin` for each amount of stalk water, which is 0 where nothing
