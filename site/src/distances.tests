@@ -1,7 +1,7 @@
 // The nights' distances, wherever they're shown.
 import test_tabs { css, wait }
 import ./paint/lettering { FakeLettering, Lettering }
-import ./playing { come_back_to, open_game, play_night }
+import ./playing { come_back_to, logged, open_game, play_night }
 import ./rules/journey { played }
 import ./rules/meadow { Meadow, MeadowNumber }
 import ./rules/night { Drops }
@@ -36,8 +36,12 @@ test "seven nights add up in the logbook and the captions, and a reload brings t
   set_time_limit(10m)
   tab = open_game("/?meadow=8")
   tab.click("Begin")
+  totals = ["1.36", "2.12", "3.45", "4.16", "5.69", "9.27", "13.16"]
+  leads = ["2.67", "6.25", "6.83", "8.94", "10.33", "9.97", "10.05"]
   for i, drops in [16, 76, 16, 52, 76, 28, 58] {
     play_night(tab, drops)
+    expect tab.texts(css("header .rival, .lead"))
+      == ["The wild parasol {totals[i]} m", "{leads[i]} m ahead"]
     _ = Lettering.collect()
     tab.click(if i < 6 { "Next night" } else { "See the journey" })
   }
@@ -46,9 +50,15 @@ test "seven nights add up in the logbook and the captions, and a reload brings t
   figures: List<Text> = ["4.03 m", "4.34 m", "1.91 m", "2.82 m", "2.92 m", "3.22 m", "3.97 m"]
   expect panorama.filter_map(writing => writing.text.cut_text(" spores, ").1.map(rest => "{rest}"))
     == figures
-  expect tab.texts(css("td:last-child")) == figures
-  expect tab.texts(css("hgroup > *"))
-    == ["23.21 m in 7 nights", "The line lives on. Of 378 spores, 43 found damp soil."]
+  expect logged(tab, 8) == figures
+  expect logged(tab, 9) == List.filled(7, "60")
+  expect logged(tab, 10) == ["1.36 m", "0.76 m", "1.33 m", "0.71 m", "1.53 m", "3.58 m", "3.89 m"]
+  expect tab.texts(css("hgroup > *")) == [
+    "23.21 m in 7 nights",
+    "You won by 10.05 m",
+    "Your rival: The wild parasol, 13.16 m",
+    "The line lives on. Of 378 spores, 43 found damp soil.",
+  ]
 
   wait(1s)
   ending = tab.screen()

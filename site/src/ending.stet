@@ -41,6 +41,8 @@ pub view Ending() {
     // The focus comes here and not to a button, so that one press too many can't lose the picture.
     <hgroup tabindex="-1" autofocus>
       <h1>{words.headline(game.journey)}</h1>
+      <p class="verdict">{words.verdict(game.journey, game.rival)}</p>
+      <p class="rival">{words.rivals_distance(game.rival)}</p>
       <p>{words.epitaph(game.journey)}</p>
     </hgroup>
     <Panorama journey={game.journey}/>
@@ -60,7 +62,7 @@ pub view Ending() {
     if meadows.best(@meadow_number) is some(best) {
       <p class="best">"Your best in meadow {@meadow_number} is {words.meters(best)}."</p>
     }
-    <div class="logbook"><Logbook journey={game.journey}/></div>
+    <div class="logbook"><Logbook journey={game.journey} rival={game.rival}/></div>
 
     // Only this screen has toasts. In the meadow, they'd cover the map and the button.
     <toasts.ToastList/>

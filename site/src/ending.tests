@@ -52,16 +52,20 @@ test "seven nights end in a panorama" with Lettering = FakeLettering() {
   expect tab.texts(css(".best")) == ["Your best in meadow 1 is 14.69 m."]
 
   // The stalks had 315 of the 700 drops.
-  expect tab.texts(css("hgroup > *"))
-    == ["14.69 m in 7 nights", "The line lives on. Of 385 spores, 70 found damp soil."]
+  expect tab.texts(css("hgroup > *")) == [
+    "14.69 m in 7 nights",
+    "You lost by 1.75 m",
+    "Your rival: The wild parasol, 16.44 m",
+    "The line lives on. Of 385 spores, 70 found damp soil.",
+  ]
   expect tab.texts(css("tbody tr")) == [
-    "Night 1 17 83 32 28 0 23 1.25 m",
-    "Night 2 79 21 4 10 7 0 1.39 m",
-    "Night 3 24 76 18 25 28 5 3.32 m",
-    "Night 4 68 32 5 17 0 10 3.44 m",
-    "Night 5 49 51 1 10 0 40 0.69 m",
-    "Night 6 58 42 6 11 12 13 3.95 m",
-    "Night 7 20 80 4 46 0 30 0.65 m",
+    "Night 1 17 83 32 28 0 23 1.25 m 60 0.76 m",
+    "Night 2 79 21 4 10 7 0 1.39 m 60 2.43 m",
+    "Night 3 24 76 18 25 28 5 3.32 m 60 3.63 m",
+    "Night 4 68 32 5 17 0 10 3.44 m 60 2.57 m",
+    "Night 5 49 51 1 10 0 40 0.69 m 60 0.73 m",
+    "Night 6 58 42 6 11 12 13 3.95 m 60 4.54 m",
+    "Night 7 20 80 4 46 0 30 0.65 m 60 1.78 m",
   ]
 
   // Each mushroom stands at the running total of those distances, and there are none between.
@@ -91,9 +95,13 @@ test "the panorama travels until it's touched, and the meadow can then be tried 
   set_time_limit(4m)
   tab = begin()
   finish_short_journey(tab)
-  expect tab.texts(css("hgroup > *"))
-    == ["1.25 m in 2 nights", "The line ended here. Of 83 spores, 32 found damp soil."]
-  expect tab.texts(css("tbody tr"))[1] == "Night 2 100 0 0 0 0 0 None rooted"
+  expect tab.texts(css("hgroup > *")) == [
+    "1.25 m in 2 nights",
+    "You lost by 15.19 m",
+    "Your rival: The wild parasol, 16.44 m",
+    "The line ended here. Of 83 spores, 32 found damp soil.",
+  ]
+  expect tab.texts(css("tbody tr"))[1] == "Night 2 100 0 0 0 0 0 None rooted 60 2.43 m"
 
   start = tab.bounding_box(css("#panorama"))
   wait(2s)

@@ -1,7 +1,7 @@
 import test_tabs { BrowserTab, css, wait }
 import ./paint/lettering { FakeLettering, Lettering }
 import ./playing {
-  Lockstep, come_back_to, grow_to, keep, open_game, play_night, spores_left, wait_for_dawn,
+  Lockstep, come_back_to, grow_to, keep, logged, open_game, play_night, spores_left, wait_for_dawn,
 }
 import ./rules/journey { played }
 
@@ -218,7 +218,8 @@ test "Another meadow leaves this journey kept, and brings that one back as it wa
 test "going from one ending to another paints the other's panorama"
     with Lettering = FakeLettering() {
   tab = move_on_to(played(Meadow(other_meadow), [100]), is_on_ending: true)
-  expect tab.is_visible("0.00 m in 1 night") and tab.count(css("tbody tr")) == 1
+  expect tab.is_visible("0.00 m in 1 night") and logged(tab, 2) == ["100", "", "", "", "", ""]
+  expect tab.texts(css(".verdict")) == ["You lost by 8.66 m"]
   expect Lettering.collect().last()?.text == "When to Open the Parasol · Meadow {other_meadow}"
 }
 

@@ -42,7 +42,14 @@ pub fn come_back_to(
 }
 
 // The player's total, the rival's name and total, and at dawn the lead.
-pub fn standings(tab: BrowserTab) -> List<Text> { tab.texts(css(".distance, header .rival, .lead")) }
+pub fn standings(tab: BrowserTab) -> List<Text> {
+  tab.texts(css(".distance, header .rival, .lead"))
+}
+
+// A column of the logbook, counting from 1.
+pub fn logged(tab: BrowserTab, column: Int) -> List<Text> {
+  tab.texts(css("tbody td:nth-child({column})"))
+}
 
 pub fn spores_left(tab: BrowserTab) -> Int {
   tab.texts(css(".water b"))[1].to_int() else panic("the gauge shows no number")

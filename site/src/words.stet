@@ -96,3 +96,10 @@ pub fn epitaph(journey: Journey) -> Text {
   fate = if journey.heir() is none { "The line ended here." } else { "The line lives on." }
   "{fate} Of {counts.total().with_noun("spore", "spores")}, {counts.damp} found damp soil."
 }
+
+// This is against the rival's whole journey, however early the player's ended.
+pub fn verdict(journey: Journey, rival: Rival) -> Text {
+  margin = lead(journey.distance(), rival.distance())
+  if margin == 0 { return "A dead heat" }
+  if margin > 0 { "You won by {meters(margin)}" } else { "You lost by {meters(-margin)}" }
+}
