@@ -31,6 +31,20 @@
 .water .bar.open { background: var(--gold) }
 .bar > .grass-line { position: absolute; top: -0.25rem; width: 3px; height: 1rem; background: var(--moss) }
 
+/* The rival's mark is a line across the bar, with its figure underneath. */
+.water { position: relative }
+.mark { position: absolute; top: 100%; translate: -50%; color: var(--pale); font-size: 0.6875rem; font-weight: 700; line-height: 1.1 }
+
+.mark::before {
+  content: "";
+  position: absolute;
+  inset: -0.65rem auto auto calc(50% - 1.5px);
+  width: 3px;
+  height: 0.65rem;
+  background: var(--pale);
+  outline: 1px solid var(--earth);
+}
+
 @media (max-width: 40rem) {
   .dock { grid-template-columns: 1fr 1fr; padding-inline: 0.75rem }
   .gauge p { font-size: 0.75rem }
@@ -40,4 +54,6 @@
 @media (max-height: 30rem) {
   .dock { row-gap: 0.3rem; padding-bottom: 0.4rem }
   .main-button { height: 2.5rem }
+  .gauge { align-self: start }
+  .gauge p { margin-bottom: 0.15rem }
 }

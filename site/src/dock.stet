@@ -1,12 +1,16 @@
 // The instruments and the button, under the picture.
 import ./game
 import ./lookout { Lookout }
-import ./rules/night { Night }
+import ./rules/night { Drops, Night }
 
 pub view Dock() {
   <footer class="dock">
-    <Lookout meadow={game.journey.meadow} night={game.journey.tonight}/>
-    <WaterGauge night={game.journey.tonight}/>
+    <Lookout
+      meadow={game.journey.meadow}
+      night={game.journey.tonight}
+      rival={game.rival.pose(game.journey)}
+    />
+    <WaterGauge night={game.journey.tonight} mark={game.rival.mark(game.journey)}/>
     <div class="buttons">
       <MainButton/>
       if game.has_come_back and not game.journey.is_over() { <StartAgain/> }
@@ -53,13 +57,23 @@ view StartAgain() {
   </button>
 }
 
-view WaterGauge(night: Night) {
+view WaterGauge(night: Night, mark: Drops?) {
   <div class="gauge water">
     <p>
       <span>"Stalk " <b>{night.stalk_water.with_noun("drop", "drops")}</b></span>
       <span>"Spores " <b>"{night.spore_water()}"</b></span>
     </p>
     <div class="bar" class.open={night.is_open}><div style.width="{night.stalk_water}%"></div></div>
+    if mark is some(drops) {
+      <div
+        class="mark"
+        role="img"
+        aria-label="The rival’s drops tonight: {drops}"
+        style.left="{drops}%"
+      >
+        "{drops}"
+      </div>
+    }
   </div>
 }
 

@@ -26,3 +26,6 @@ path { vector-effect: non-scaling-stroke; stroke-linecap: round }
 .stalk { stroke: var(--cream); stroke-width: 2 }
 .cap { stroke: var(--cream); stroke-width: 7; scale: 0.01 1; transition: scale 2s, stroke-width 2s }
 .cap.open { stroke-width: 4; scale: 1.5 1 }
+.rival { stroke: var(--pale); stroke-width: 2; opacity: 0.6 }
+.rival > :last-child { stroke-width: 7; transition: stroke-width 2s }
+.rival.open > :last-child { stroke-width: 4 }

@@ -1,7 +1,7 @@
 // A small map of the meadow round tonight's mushroom. However narrow the screen is, it shows each
 // gust from the moment that it comes into sight.
 import ./rules/meadow { Meadow }
-import ./rules/night { Night }
+import ./rules/night { Night, Pose, height_after }
 import ./rules/wind { Gust, lookout_distance }
 import ./words
 
@@ -9,7 +9,7 @@ import ./words
 const upwind = -lookout_distance - 500
 const downwind = 6_000
 
-pub view Lookout(meadow: Meadow, night: Night) {
+pub view Lookout(meadow: Meadow, night: Night, rival: Pose?) {
   live origin = night.site.origin
   live grass = grass_outline(meadow, @origin)
   live patches =
@@ -27,6 +27,14 @@ pub view Lookout(meadow: Meadow, night: Night) {
       aria-label="A map of the gusts upwind, and the ground for six meters downwind"
     >
       <path class="grass" d={@grass}/>
+      if rival is some(pose) and upwind <= pose.origin - @origin <= downwind {
+        (x, top) = (pose.origin - @origin, -height_after(pose.stalk_water))
+        spread = (1.0 + 59.0 * pose.openness()).round()
+        <g class="rival" class.open={pose.is_open} transform="translate({x} 0)">
+          <path d="M 0 0 V {top}"/>
+          <path d="M {-spread} {top} H {spread}"/>
+        </g>
+      }
       for gust in night.site.wind.in_sight(night.clock) {
         <path class="gust" d={gust_outline(gust, night.clock)}/>
       }

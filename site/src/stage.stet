@@ -33,7 +33,7 @@ fn animate(canvas: HTMLCanvasElement) {
     } else {
       goal = if game.stage == :settled { 1.0 } else { 0.0 }
       twilight = mix(twilight, goal, easing(1.1, now - last_frame))
-      paint_scene(pen, camera, game.journey, twilight, now)
+      paint_scene(pen, camera, game.journey, game.rival, twilight, now)
     }
 
     last_frame = now

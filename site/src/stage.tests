@@ -1,6 +1,8 @@
 import test_tabs { BrowserTab, TestColor, css, wait }
 import ./paint/camera { Camera }
-import ./playing { Lockstep, begin, grow_to, open_game, play_night }
+import ./playing {
+  Lockstep, begin, come_back_to, grow_to, keep, open_game, play_night, rising_after,
+}
 import ./rules/journey { Journey }
 import ./rules/meadow { Meadow }
 
@@ -27,6 +29,23 @@ test "the picture has the stalk at its height, and moss and water where the rule
   (moss, dust, pond) = (color_at(tab, 235, -4), color_at(tab, 300, -4), color_at(tab, 420, -30))
   expect moss.g > moss.r and moss.g > moss.b
   expect dust.r > dust.g and pond.b > pond.g
+}
+
+fn is_pale(color: TestColor) -> Bool { color.r > 110 and color.b > color.r }
+
+// In meadow 8, 50 drops take root at 1,419 mm, and the wild parasol's 60 at 1,356.
+test "the rival's mushroom grows at its own place on the player's clock, and behind the player's" {
+  set_time_limit(120s)
+  tab = come_back_to(rising_after([50], 40))
+  wait(500ms)
+  expect is_pale(color_at(tab, -63, 215)) and not is_pale(color_at(tab, -63, 280))
+
+  // It stops at 270 mm, and its cap spreads behind the player's stalk.
+  keep(tab, rising_after([50], 90))
+  tab.reload()
+  wait(500ms)
+  expect is_pale(color_at(tab, -120, 280)) and not is_pale(color_at(tab, -63, 360))
+  expect is_pale(color_at(tab, -20, 280)) and is_warm(color_at(tab, 1, 280))
 }
 
 // Grass has little red in it, until a gust turns it silver.

@@ -19,8 +19,9 @@ pub fn Color.css(self, opacity: F64 = 1.0) -> Text {
   "rgb({@red.round()} {@green.round()} {@blue.round()} / {opacity})"
 }
 
-// Spores are gold, water is blue and wind is silver, wherever they're shown.
+// Spores are gold, water is blue, wind is silver and a rival is pale, wherever they're shown.
 pub const gold = rgb(0xffd479)
 pub const water_blue = rgb(0x7fd4ff)
 pub const silver = rgb(0xd8efff)
+pub const pale = rgb(0xe4dcff)
 pub const moss_green = rgb(0x86e8a0)

@@ -1,38 +1,63 @@
 // A parasol mushroom. The pen is in millimeters.
 import browser
 import ../rules/curves { between, mix, ramp, scatter }
-import ../rules/flight { Point, opening_time }
-import ../rules/night { Night, height_per_drop, night_water, sprouting_time, time_per_drop }
+import ../rules/flight { Point }
+import ../rules/night {
+  Pose, height_after, height_per_drop, night_water, sprouting_time, time_after, time_per_drop,
+}
 import ./brush { Pen, glow, oval, wash }
-import ./color { gold }
+import ./color { gold, pale }
 
 // The height eases up to each drop's worth, so that the stalk rises without jerks.
-pub fn shown_height(night: Night) -> F64 {
-  if night.stalk_water == 0 { return F64(night.height()) }
-  caught_up = min(F64(night.clock - night.last_drop_at()) / F64(time_per_drop), 1.0)
-  F64(night.height()) - F64(height_per_drop) * (1.0 - caught_up)
+fn shown_height(pose: Pose) -> F64 {
+  height = F64(height_after(pose.stalk_water))
+  if pose.stalk_water == 0 { return height }
+  caught_up = min(F64(pose.clock - time_after(pose.stalk_water)) / F64(time_per_drop), 1.0)
+  height - F64(height_per_drop) * (1.0 - caught_up)
 }
 
-pub fn paint_mushroom(pen: Pen, night: Night) {
-  height = shown_height(night)
-  open_for = if night.is_open { night.clock - night.last_drop_at() } else { 0 }
-  openness = ramp(F64(open_for), 0.0, F64(opening_time)).pow(0.7)
-  sprouted = mix(0.05, 1.0, ramp(F64(night.clock), 0.0, F64(sprouting_time)))
-
+pub fn paint_mushroom(pen: Pen, pose: Pose) {
+  (height, openness) = (shown_height(pose), pose.openness())
   pen.save()
-  pen.translate(night.site.origin, 0)
-  pen.scale(sprouted, sprouted)
+  move_to_foot(pen, pose)
   glow(pen, 0.0, height, mix(110.0, 210.0, openness), gold, 0.2)
   paint_stalk(pen, height, openness)
-
-  // The cap is made from the water that the stalk has left.
-  size = mix(0.72, 1.25, F64(night.spore_water()) / F64(night_water))
-  pen.translate(0, height)
-  pen.rotate(0.07 * openness)
-  pen.scale(size, size)
+  move_up_to_cap(pen, pose)
   paint_cap(pen, openness)
   paint_gills(pen, openness)
   pen.restore()
+}
+
+// A rival's mushroom has the same shape, but the meadow shows through it.
+pub fn paint_pale_mushroom(pen: Pen, pose: Pose) {
+  (height, openness) = (shown_height(pose), pose.openness())
+  (crown, rim) = (outline(0.0, openness), outline(1.0, openness))
+  pen.save()
+  move_to_foot(pen, pose)
+  pen.fill_style = pale.css(0.5)
+  fill_stalk(pen, height + rim.y * cap_size(pose))
+  move_up_to_cap(pen, pose)
+  oval(pen, 0.0, rim.y, rim.x - 1.0, 9.0 * openness)
+  pen.fill_style = wash(pen, crown.y, rim.y, [pale.css(0.75), pale.css(0.5)])
+  fill_cap(pen, openness)
+  pen.restore()
+}
+
+fn move_to_foot(pen: Pen, pose: Pose) {
+  sprouted = mix(0.05, 1.0, ramp(F64(pose.clock), 0.0, F64(sprouting_time)))
+  pen.translate(pose.origin, 0)
+  pen.scale(sprouted, sprouted)
+}
+
+fn move_up_to_cap(pen: Pen, pose: Pose) {
+  pen.translate(0, shown_height(pose))
+  pen.rotate(0.07 * pose.openness())
+  pen.scale(cap_size(pose), cap_size(pose))
+}
+
+// The cap is made from the water that the stalk has left.
+fn cap_size(pose: Pose) -> F64 {
+  mix(0.72, 1.25, F64(night_water - pose.stalk_water) / F64(night_water))
 }
 
 fn paint_stalk(pen: Pen, height: F64, openness: F64) {
@@ -41,12 +66,7 @@ fn paint_stalk(pen: Pen, height: F64, openness: F64) {
   skin.add_color_stop(0.65, "#f3e6c9")
   skin.add_color_stop(1, "#d9c5a2")
   pen.fill_style = skin
-  pen.begin_path()
-  pen.move_to(-13, 4)
-  pen.bezier_curve_to(-6, 24, -7, height * 0.5, -5, height)
-  pen.line_to(5, height)
-  pen.bezier_curve_to(7, height * 0.5, 6, 24, 13, 4)
-  pen.fill()
+  fill_stalk(pen, height)
   oval(pen, 0.0, 4.0, 14.0, 10.0)
   paint_snakeskin(pen, height - 48.0)
 
@@ -56,6 +76,15 @@ fn paint_stalk(pen: Pen, height: F64, openness: F64) {
   oval(pen, 0.0, ring - 3.0, 10.5, 3.2)
   pen.fill_style = "#f8efd9"
   oval(pen, 0.0, ring, 12.5, 3.4)
+}
+
+fn fill_stalk(pen: Pen, height: F64) {
+  pen.begin_path()
+  pen.move_to(-13, 4)
+  pen.bezier_curve_to(-6, 24, -7, height * 0.5, -5, height)
+  pen.line_to(5, height)
+  pen.bezier_curve_to(7, height * 0.5, 6, 24, 13, 4)
+  pen.fill()
 }
 
 fn paint_snakeskin(pen: Pen, top: F64) {
@@ -84,13 +113,7 @@ fn outline(along: F64, openness: F64) -> Point {
 fn paint_cap(pen: Pen, openness: F64) {
   (crown, rim) = (outline(0.0, openness), outline(1.0, openness))
   pen.fill_style = wash(pen, crown.y, rim.y, ["#9c7350", "#e6cfa6", "#f6ead0", "#fff8e6"])
-  pen.begin_path()
-  for step in -16..=16 {
-    edge = outline(F64(step.abs()) / 16.0, openness)
-    pen.line_to(edge.x.copysign(F64(step)), edge.y)
-  }
-
-  pen.fill()
+  fill_cap(pen, openness)
 
   // The brown skin cracks into scales as the cap stretches.
   pen.fill_style = "#7b5335cc"
@@ -103,6 +126,16 @@ fn paint_cap(pen: Pen, openness: F64) {
 
   pen.fill_style = "#67432b"
   oval(pen, 0.0, crown.y - mix(4.0, 1.0, openness), mix(10.0, 15.0, openness), 5.5)
+}
+
+fn fill_cap(pen: Pen, openness: F64) {
+  pen.begin_path()
+  for step in -16..=16 {
+    edge = outline(F64(step.abs()) / 16.0, openness)
+    pen.line_to(edge.x.copysign(F64(step)), edge.y)
+  }
+
+  pen.fill()
 }
 
 fn paint_gills(pen: Pen, openness: F64) {

@@ -40,6 +40,6 @@ pub fn paint_poster(pen: Pen, width: F64, height: F64, journey: Journey, seconds
     }
 
     paint_roots(pen, journey.tonight)
-    paint_mushroom(pen, journey.tonight)
+    paint_mushroom(pen, journey.tonight.pose())
   })
 }

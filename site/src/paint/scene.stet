@@ -2,20 +2,28 @@
 import ../rules/gains { gain }
 import ../rules/journey { Journey, most_nights }
 import ../rules/meadow { Meadow }
-import ../rules/night { Night }
+import ../rules/night { Night, Pose }
+import ../rules/rival { Rival }
 import ../words
 import ./air { Air }
 import ./brush { Pen, in_meadow }
 import ./camera { Camera }
 import ./grass { paint_grass }
 import ./gusts { paint_gusts }
-import ./mushroom { paint_mushroom }
+import ./mushroom { paint_mushroom, paint_pale_mushroom }
 import ./roots { paint_roots }
 import ./sky { paint_hills, paint_moon, paint_sky }
 import ./soil { paint_soil }
 import ./spores { paint_counts, paint_flag, paint_heirs_flight, paint_spores }
 
-pub fn paint_scene(pen: Pen, camera: Camera, journey: Journey, twilight: F64, seconds: F64) {
+pub fn paint_scene(
+  pen: Pen,
+  camera: Camera,
+  journey: Journey,
+  rival: Rival,
+  twilight: F64,
+  seconds: F64,
+) {
   meadow = journey.meadow
   night = journey.tonight
   gusts = night.site.wind.in_sight(night.clock)
@@ -25,6 +33,8 @@ pub fn paint_scene(pen: Pen, camera: Camera, journey: Journey, twilight: F64, se
   fullness = F64(journey.night_number()) / F64(most_nights)
   paint_moon(pen, camera.width * 0.86, camera.ground * 0.34, camera.ground * 0.05, fullness)
   paint_land(pen, camera, meadow, air, twilight)
+  paint_rivals(pen, camera, rival.grown(journey.past.size))
+  if rival.pose(journey) is some(pose) { paint_rivals(pen, camera, [pose]) }
   for earlier in journey.past { paint_generation(pen, camera, meadow, earlier) }
   paint_generation(pen, camera, meadow, night)
   in_meadow(pen, camera, () => paint_spores(pen, camera, meadow, night))
@@ -43,12 +53,20 @@ pub fn paint_land(pen: Pen, camera: Camera, meadow: Meadow, air: Air, twilight: 
   })
 }
 
+// These go before anything of the player's, so that they hide none of it.
+pub fn paint_rivals(pen: Pen, camera: Camera, poses: [Pose]) {
+  for pose in poses {
+    if not camera.sees(F64(pose.origin) - 250.0, F64(pose.origin) + 250.0) { continue }
+    in_meadow(pen, camera, () => paint_pale_mushroom(pen, pose))
+  }
+}
+
 pub fn paint_generation(pen: Pen, camera: Camera, meadow: Meadow, night: Night) {
   farthest = night.places().max() else night.site.origin
   if not camera.sees(F64(night.site.origin) - 250.0, F64(farthest) + 250.0) { return }
   in_meadow(pen, camera, () => {
     paint_heirs_flight(pen, camera, meadow, night)
     paint_roots(pen, night)
-    paint_mushroom(pen, night)
+    paint_mushroom(pen, night.pose())
   })
 }

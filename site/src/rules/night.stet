@@ -1,4 +1,5 @@
 // One mushroom's night. It sprouts, turns its water into stalk, opens, and sheds what's left.
+import ./curves { ramp }
 import ./flight { Site, Spore, fly, opening_time }
 import ./meadow { Meadow }
 
@@ -146,4 +147,23 @@ pub fn Night.landed(self) -> List<Int> {
   claim if @stage() == :settled { result == @places() and result.size + @stalk_water == 100 }
 
   @spores.filter(spore => spore.lands_at <= @clock).map(spore => spore.place)
+}
+
+// How a mushroom stands at one moment, which is all that it takes to draw it.
+pub data Pose { origin: Int, clock: Int, stalk_water: Drops, is_open: Bool }
+
+pub fn Night.pose(self) -> Pose {
+  Pose { origin: @site.origin, clock: @clock, stalk_water: @stalk_water, is_open: @is_open }
+}
+
+// How a mushroom that has opened stood at any time of its night.
+pub fn Night.pose_at(self, clock: Int) -> Pose {
+  stalk_water = ((clock - sprouting_time) / time_per_drop).clamp(0, @stalk_water)
+  Pose { origin: @site.origin, clock, stalk_water, is_open: clock >= @last_drop_at() }
+}
+
+// This rises smoothly from 0 to 1 as the cap opens.
+pub fn Pose.openness(self) -> F64 {
+  open_for = if @is_open { @clock - time_after(@stalk_water) } else { 0 }
+  ramp(F64(open_for), 0.0, F64(opening_time)).pow(0.7)
 }

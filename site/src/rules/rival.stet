@@ -3,7 +3,7 @@
 import ./gains { centimeters }
 import ./journey { Journey }
 import ./meadow { Meadow }
-import ./night { Drops }
+import ./night { Drops, Pose }
 
 const wild_drops = 60
 
@@ -45,6 +45,28 @@ pub fn Rival.distance(self) -> Int { @line.distance() }
 pub fn Rival.total(self, player: Journey) -> Int {
   dawns = player.past.size + (if player.tonight.stage() == :settled { 1 } else { 0 })
   @line.night_at(dawns)?.site.origin else @distance()
+}
+
+// Tonight's mushroom, unless its line has ended. It keeps to the player's clock, and is complete at
+// the player's dawn.
+pub fn Rival.pose(self, player: Journey) -> Pose? {
+  night = try @line.night_at(player.past.size)
+  if player.tonight.stage() == :settled {
+    night.pose()
+  } else {
+    night.pose_at(player.tonight.clock)
+  }
+}
+
+// The mushrooms that it left in this many nights, or in all of them if it had fewer.
+pub fn Rival.grown(self, nights: Size) -> List<Pose> {
+  List.filled_by(nights, index => @line.night_at(index)?.pose()).filter_map(pose => pose)
+}
+
+// Its drops for tonight, once the player may know them.
+pub fn Rival.mark(self, player: Journey) -> Drops? {
+  night = try @line.night_at(player.past.size)
+  if @kind == :best or @pose(player)?.is_open == true { night.stalk_water } else { none }
 }
 
 // The millimeters to show for how far the player's total is ahead of the rival's.

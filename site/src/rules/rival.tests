@@ -1,5 +1,6 @@
 import ./journey { played }
 import ./meadow { MeadowNumber }
+import ./night { time_after }
 
 fn challenger(stalks: [Int]) -> Rival? { Rival.of(:challenger, Meadow(8), stalks) }
 
@@ -46,4 +47,35 @@ test "a rival whose line has ended stays at its distance" {
 
 test "a lead is the difference between the totals as they're shown" {
   expect lead(4_034, 4_026) == 0 and lead(4_035, 4_034) == 10 and lead(4_034, 4_035) == -10
+}
+
+test "a rival's mushroom stands as that of a player who makes its press" (
+  number: MeadowNumber,
+  drops: Drops,
+  time: u16,
+) {
+  meadow = Meadow(number)
+  stalks = played(meadow, [drops, 100]).stalks()
+  rival = Rival.of(:challenger, meadow, stalks) else panic("a finished journey races")
+  (clock, pressed_at) = (time % 15_000, u16(time_after(drops)))
+  var player = Journey(meadow)
+  player.advance(min(clock, pressed_at))
+  if clock >= pressed_at {
+    player.open_cap()
+    player.advance(clock - pressed_at)
+  }
+
+  if player.tonight.stage() != :settled { expect rival.pose(player) == player.tonight.pose() }
+  expect rival.mark(player) == (if player.tonight.is_open { some(drops) } else { none })
+}
+
+test "a dawn that comes before the rival has opened finds its night complete" {
+  rival = challenger([100]) else panic("that's a finished journey")
+  var player = Journey(Meadow(8))
+  player.play_night(0)
+  expect player.tonight.clock < time_after(100) and rival.mark(player) == 100
+  expect rival.pose(player)?.stalk_water == 100 and rival.pose(player)?.openness() == 1.0
+
+  player.go_on()
+  expect rival.pose(player) is none and rival.mark(player) is none and rival.grown(7).size == 1
 }
