@@ -12,7 +12,7 @@ pub view Cover() {
       "Rise above the grass, watch for a gust, and press to open. "
       "The farthest spore to find damp soil is tomorrow’s mushroom."
     </p>
-    <p class="rival"><Sentence text={words.rivals_distance(game.rival)}/></p>
+    <p class="rival"><Sentence text="Your rival: {words.name_and_distance(game.rival)}"/></p>
     <button id="main-button" class="main-button" autofocus on.click={game.press()}>"Begin"</button>
     <MeadowName/>
   </div>

@@ -42,10 +42,10 @@ pub view Ending() {
     <hgroup tabindex="-1" autofocus>
       <h1>{words.headline(game.journey)}</h1>
       <p class="verdict">{words.verdict(game.journey, game.rival)}</p>
-      <p class="rival">{words.rivals_distance(game.rival)}</p>
+      <p class="rival">"Your rival: {words.name_and_distance(game.rival)}"</p>
       <p>{words.epitaph(game.journey)}</p>
     </hgroup>
-    <Panorama journey={game.journey}/>
+    <Panorama journey={game.journey} rival={game.rival}/>
     <div class="choices" inert={@is_arriving}>
       <button class="primary" on.click={game.try_again()}>"Try this meadow again"</button>
       <button on.click={game.try_another_meadow()}>

@@ -5,6 +5,7 @@ import ./playing { begin, finish_short_journey, play_night, wait_for_dawn }
 import ./rules/journey { played }
 import ./rules/meadow { Meadow }
 import ./rules/night { Drops }
+import ./rules/rival { Rival }
 
 with test_tabs
 
@@ -21,7 +22,7 @@ const seven_stalks: List<Drops> = [17, 79, 24, 68, 49, 58, 20]
 
 fn check_panorama_text(writings: [Writing]) {
   journey = played(Meadow(1), seven_stalks)
-  camera = panorama_camera(journey)
+  camera = panorama_camera(journey, Rival.wild(journey.meadow))
   check_counts(writings, camera, tally(journey.meadow, journey.nights()))
   expect counts_in(writings).sum() == 385
 

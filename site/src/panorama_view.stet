@@ -5,16 +5,17 @@ import widgets/toasts
 import ./paint/panorama { paint_panorama, panorama_camera }
 import ./rules/curves { mix, ramp }
 import ./rules/journey { Journey }
+import ./rules/rival { Rival }
 
 // Some browsers refuse a canvas that's any wider than this.
 const widest_canvas = 16_000.0
 
-pub view Panorama(journey: Journey) {
+pub view Panorama(journey: Journey, rival: Rival) {
   var zoom = Zoom()
 
   // How many frames long the picture is when it's as tall as the frame.
   var length = 1.0
-  live camera = panorama_camera(journey)
+  live camera = panorama_camera(journey, rival)
 
   fn fit(frame: HTMLElement) {
     frame_shape = F64(frame.client_width) / F64(frame.client_height)
@@ -58,7 +59,7 @@ pub view Panorama(journey: Journey) {
         id="panorama"
         role="img"
         aria-label="Each night's mushroom, and the flight of the spore that followed it"
-        on.mount={paint(element, journey)}
+        on.mount={paint(element, journey, rival)}
       ></canvas>
     </Zoomable>
   </div>
@@ -86,14 +87,14 @@ fn without_gap(middle: F64, shown: F64) -> F64 {
   middle.clamp(edge, 1.0 - edge)
 }
 
-fn paint(canvas: HTMLCanvasElement, journey: Journey) {
-  camera = panorama_camera(journey)
+fn paint(canvas: HTMLCanvasElement, journey: Journey, rival: Rival) {
+  camera = panorama_camera(journey, rival)
   density = min(2.0, widest_canvas / camera.width)
   canvas.width = camera.width * density
   canvas.height = camera.height * density
   pen = canvas.get_context("2d") else return
   pen.scale(density, density)
-  paint_panorama(pen, camera, journey)
+  paint_panorama(pen, camera, journey, rival)
 }
 
 pub action save_panorama(meadow_number: Int) {

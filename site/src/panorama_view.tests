@@ -1,4 +1,5 @@
 import test_tabs { css, wait }
+import ./paint/lettering { FakeLettering, Lettering }
 import ./playing { come_back_to }
 import ./rules/journey { played }
 import ./rules/meadow { Meadow }
@@ -33,4 +34,39 @@ test "in any window, no button lies on the panorama or on another, and the zoom 
     expect tab.bounding_box(css("#panorama")).width > 1.5 * before
     tab.click("Zoom out")
   }
+}
+
+// The picture has 0.52 units to a millimeter from 700 mm upwind, and its ground is at 360.
+fn across(place: Int) -> F64 { F64(place + 700) * 0.52 }
+
+test "the panorama has the rival's pale mushrooms, and a flag for each line, even one that died out"
+    with Lettering = FakeLettering() {
+  set_time_limit(120s)
+  tab = come_back_to(played(Meadow(8), [16, 40, 100]), is_on_ending: true)
+  writings = Lettering.collect()
+  for (text, place) in [("4.79 m", 4_788), ("The wild parasol, 13.16 m", 13_160)] {
+    flags = writings.filter(writing => writing.text == text)
+    expect flags.size == 1 and F64(flags[0].x).is_near(across(place), 4.0)
+  }
+
+  tab.press_in(css(".zoomable-frame"), "0")
+  tab.resize(4_000, 600)
+  wait(1s)
+
+  // A pale cap is bluer than the sky, even at dusk.
+  unit = tab.bounding_box(css("#panorama")).height / 460.0
+  caps = [0, 700, 1_356, 2_118, 3_446, 4_162, 5_694, 7_000, 9_270, 13_160].filter(
+    place => tab.color_at(css("#panorama"), across(place + 30) * unit, 208.0 * unit).b > 170
+  )
+
+  expect caps == [0, 1_356, 2_118, 3_446, 4_162, 5_694, 9_270]
+}
+
+// A flag is 22 units high, and a caption's last line is at 102.
+test "two flags at one place hide neither each other nor a caption"
+    with Lettering = FakeLettering() {
+  _ = come_back_to(played(Meadow(8), [60; 7]), is_on_ending: true)
+  flags = Lettering.collect().filter(writing => writing.text.ends_with("13.16 m"))
+  expect flags.size == 2 and flags[0].x == flags[1].x
+  expect 102 + 22 <= flags[0].y < flags[1].y - 22
 }

@@ -1,6 +1,6 @@
 // The race as the page shows it, from the title screen to each dawn.
 import test_tabs { css, wait }
-import ./playing { come_back_to, keep, grow_to, open_game, rising_after, standings, wait_for_dawn }
+import ./playing { come_back_to, grow_to, keep, open_game, rising_after, standings, wait_for_dawn }
 import ./rules/journey { played }
 import ./rules/meadow { Meadow }
 

@@ -56,9 +56,7 @@ pub fn outcome(journey: Journey) -> Text {
   "A spore took root {meters(gained)} away"
 }
 
-pub fn rivals_distance(rival: Rival) -> Text {
-  "Your rival: {rival.kind.label}, {meters(rival.distance())}"
-}
+pub fn name_and_distance(rival: Rival) -> Text { "{rival.kind.label}, {meters(rival.distance())}" }
 
 pub fn standing(journey: Journey, rival: Rival) -> Text {
   ahead = lead(journey.distance(), rival.total(journey))

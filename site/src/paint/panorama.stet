@@ -2,23 +2,26 @@
 import browser
 import ../rules/gains { gain_of }
 import ../rules/journey { Journey, most_nights }
+import ../rules/rival { Rival }
 import ../words
 import ./air { Air }
-import ./brush { Pen, in_meadow, serif }
+import ./brush { Pen, in_meadow, label, serif }
 import ./camera { Camera }
+import ./color { pale }
 import ./lettering { Lettering }
-import ./scene { paint_generation, paint_land }
+import ./scene { paint_generation, paint_land, paint_rivals }
 import ./sky { paint_long_sky, paint_moon }
 import ./spores { paint_counts, paint_flag, paint_spores }
 
 const scale = 0.52
 const caption_width = 170.0
 
-// The picture takes in every spore, and has room for each night's caption.
-pub fn panorama_camera(journey: Journey) -> Camera {
+// The picture takes in every spore and the rival's line, and has room for each night's caption.
+pub fn panorama_camera(journey: Journey, rival: Rival) -> Camera {
   last_spore = F64(journey.landed().max() else 0)
   last_caption = caption_places(journey).last() else 0.0
-  (left, right) = (-700.0, max(max(last_spore, last_caption) + 600.0, 2_300.0))
+  last = max(max(last_spore, last_caption), F64(rival.distance()))
+  (left, right) = (-700.0, max(last + 600.0, 2_300.0))
   width = ((right - left) * scale).round()
   Camera { width, height: 460.0, ground: 360.0, center: (left + right) / 2.0, scale }
 }
@@ -35,19 +38,29 @@ fn caption_places(journey: Journey) -> List<F64> {
   places
 }
 
-pub fn paint_panorama(pen: Pen, camera: Camera, journey: Journey) {
+pub fn paint_panorama(pen: Pen, camera: Camera, journey: Journey, rival: Rival) {
   meadow = journey.meadow
   paint_long_sky(pen, camera)
   paint_land(pen, camera, meadow, Air {}, 0.3)
+  paint_rivals(pen, camera, rival.grown(most_nights))
+  paint_rivals_flag(pen, camera, rival)
   for night in journey.nights() {
     paint_generation(pen, camera, meadow, night)
     in_meadow(pen, camera, () => paint_spores(pen, camera, meadow, night))
   }
 
   paint_counts(pen, camera, meadow, journey.landed())
-  if journey.heir() is some(heir) { paint_flag(pen, camera, heir, words.meters(heir)) }
+  paint_flag(pen, camera, journey.distance(), words.meters(journey.distance()))
   paint_captions(pen, camera, journey)
   paint_ruler(pen, camera, journey)
+}
+
+// This flies between the captions and the tallest cap, and so well above the player's flag.
+fn paint_rivals_flag(pen: Pen, camera: Camera, rival: Rival) {
+  (x, top) = (camera.x_of(F64(rival.distance())), 122.0)
+  pen.fill_style = pale.css(0.6)
+  pen.fill_rect(x - 0.75, top, 1.5, camera.ground - top)
+  label(pen, words.name_and_distance(rival), x, top, ink: "#1d1836", paper: pale.css())
 }
 
 fn paint_captions(pen: Pen, camera: Camera, journey: Journey) {

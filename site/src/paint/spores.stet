@@ -78,7 +78,7 @@ pub fn paint_counts(pen: Pen, camera: Camera, meadow: Meadow, places: [Int]) {
   }
 }
 
-// Plants a flag where the next mushroom will grow. The pen is in pixels.
+// Plants a flag where the next mushroom will grow, or where a line ended. The pen is in pixels.
 pub fn paint_flag(pen: Pen, camera: Camera, heir: Int, text: Str) {
   (x, top) = (camera.x_of(F64(heir)), camera.ground - 62.0)
   glow(pen, x, camera.ground, 46.0, gold, 0.6)
