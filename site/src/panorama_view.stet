@@ -1,4 +1,4 @@
-// The panorama, in a frame that travels along it until the player takes over.
+// The panorama, in a frame that travels to the player's flag unless the player takes over.
 import browser
 import extra/zoomable { Zoom, Zoomable }
 import widgets/toasts
@@ -10,12 +10,16 @@ import ./rules/rival { Rival }
 // Some browsers refuse a canvas that's any wider than this.
 const widest_canvas = 16_000.0
 
+// The tour takes no more than this many milliseconds, however far off the flag is.
+const longest_tour = 18_000.0
+
 pub view Panorama(journey: Journey, rival: Rival) {
   var zoom = Zoom()
 
   // How many frames long the picture is when it's as tall as the frame.
   var length = 1.0
   live camera = panorama_camera(journey, rival)
+  live flag = @camera.x_of(F64(journey.distance()))
 
   fn fit(frame: HTMLElement) {
     frame_shape = F64(frame.client_width) / F64(frame.client_height)
@@ -26,7 +30,8 @@ pub view Panorama(journey: Journey, rival: Rival) {
 
   fn travel_to(share: F64) -> Zoom {
     edge = 0.5 / full_height(@length)
-    @zoom = Zoom(scale: full_height(@length), x: mix(edge, 1.0 - edge, share))
+    goal = without_gap(@flag / @camera.width, 2.0 * edge)
+    @zoom = Zoom(scale: full_height(@length), x: mix(edge, goal, share))
     @zoom
   }
 
@@ -36,12 +41,13 @@ pub view Panorama(journey: Journey, rival: Rival) {
     if Window.matches_media("(prefers-reduced-motion: reduce)") { return }
 
     start = await Window.next_frame()
-    end = start + 1_000.0 + 3.5 * @camera.width
+    end = start + min(1_000.0 + 3.5 * @flag, longest_tour)
     loop {
       now = await Window.next_frame()
-      if @zoom != guided or now > end { return }
+      if @zoom != guided { return }
       fit(frame)
       guided = travel_to(ramp(now, start, end))
+      if now >= end { return }
     }
   }
 

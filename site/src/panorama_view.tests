@@ -1,8 +1,9 @@
-import test_tabs { css, wait }
+import test_tabs { BrowserTab, css, wait }
 import ./paint/lettering { FakeLettering, Lettering }
 import ./playing { come_back_to }
 import ./rules/journey { played }
 import ./rules/meadow { Meadow }
+import ./rules/night { Drops }
 
 with test_tabs
 
@@ -69,4 +70,26 @@ test "two flags at one place hide neither each other nor a caption"
   flags = Lettering.collect().filter(writing => writing.text.ends_with("13.16 m"))
   expect flags.size == 2 and flags[0].x == flags[1].x
   expect 102 + 22 <= flags[0].y < flags[1].y - 22
+}
+
+fn is_in_view(tab: BrowserTab, place: Int) -> Bool {
+  (frame, picture) = (tab.bounding_box(css(".panorama")), tab.bounding_box(css("#panorama")))
+  x = picture.x + across(place) * picture.height / 460.0
+  frame.x + 40.0 < x < frame.x + frame.width - 40.0
+}
+
+// The first is ahead of the rival, and the second is far behind it.
+test "the tour goes from the start to the player's flag within 20 seconds, and stays there" {
+  set_time_limit(4m)
+  stalks: List<Drops> = each([16, 76, 16, 52, 76, 28, 58], [16, 40, 100])
+  journey = played(Meadow(8), stalks)
+  tab = come_back_to(journey, is_on_ending: true)
+  tab.resize(each(360, 1_280), 640)
+  tab.reload()
+  wait(250ms)
+  expect is_in_view(tab, 0) and not is_in_view(tab, journey.distance())
+  for time in [19_750ms, 10s] {
+    wait(time)
+    expect is_in_view(tab, journey.distance())
+  }
 }
