@@ -15,7 +15,7 @@ import ./top_bar { TopBar }
 import ./words
 
 // What's offered as a best is always a journey's own score.
-claim before meadows.record(_, distance) { Journey.distance returned distance }
+claim before meadows.record(_, distance, _) { Journey.distance returned distance }
 
 with Lettering = CanvasLettering {}
 

@@ -3,7 +3,6 @@ import ./keeping
 import ./meadows
 import ./rules/journey { Journey }
 import ./rules/meadow { Meadow }
-import ./rules/rival { Rival }
 
 // A hidden tab gets no frames. A longer gap counts as this many milliseconds, so the night waits.
 const longest_frame = 250
@@ -15,7 +14,7 @@ pub type Screen = cover | meadow | ending
 pub var screen = Screen.cover
 pub var is_paused = false
 pub var journey = Journey(Meadow(meadows.requested()))
-pub var rival = Rival.wild(@journey.meadow)
+pub var rival = meadows.usual_rival(@journey.meadow)
 
 // Whether this is a kept journey that the player has yet to go on with.
 pub var has_come_back = false
@@ -26,8 +25,9 @@ pub live is_held = @has_come_back and @stage != :settled
 task open_page { bring_back() }
 
 fn bring_back() {
-  (kept, is_on_ending) = keeping.find(@journey.meadow) else return
+  (kept, its_rival, is_on_ending) = keeping.find(@journey.meadow) else return
   @journey = kept
+  @rival = its_rival
   @screen = if is_on_ending { :ending } else { :meadow }
   @has_come_back = true
 }
@@ -76,7 +76,7 @@ pub fn try_another_meadow() {
 
 fn begin(meadow: Meadow) {
   @journey = Journey(meadow)
-  @rival = Rival.wild(meadow)
+  @rival = meadows.usual_rival(meadow)
   @screen = :meadow
   @has_come_back = false
 }
@@ -89,11 +89,18 @@ task name_meadow {
   meadows.put_in_address(@journey.meadow.number)
 }
 
+// Until Begin, another tab may set a new best to race.
+task follow_best {
+  restart on meadows.best(@journey.meadow.number)
+
+  if @screen == :cover { @rival = meadows.usual_rival(@journey.meadow) }
+}
+
 task record_distance {
   run while @journey.is_over()
   restart on @journey.meadow.number
 
-  meadows.record(@journey.meadow.number, @journey.distance())
+  meadows.record(@journey.meadow.number, @journey.distance(), @journey.stalks())
 }
 
 task pass_time {

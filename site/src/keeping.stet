@@ -3,16 +3,18 @@ import json
 import storage
 import ./game
 import ./rules/journey { Journey }
-import ./rules/kept { KeptJourney }
+import ./rules/kept { KeptJourney, KeptRival }
 import ./rules/meadow { Meadow, MeadowNumber }
+import ./rules/rival { Rival }
 
 // Each meadow has its own key, so tabs in different meadows never write over each other.
 fn key_for(number: MeadowNumber) -> Text { "journey-{number}" }
 
-// The meadow's journey and whether it was left on the ending, unless it's missing or damaged.
-pub fn find(meadow: Meadow) -> (Journey, Bool)? {
+// The meadow's journey, its rival and whether it was left on the ending, unless it's missing or
+// damaged.
+pub fn find(meadow: Meadow) -> (Journey, Rival, Bool)? {
   kept = try json.try_decode<KeptJourney>(try Storage.get(:local, key_for(meadow.number)))
-  (try kept.replay(meadow), kept.is_on_ending)
+  (try kept.replay(meadow), try kept.rival.replay(meadow), kept.is_on_ending)
 }
 
 // A slot's key can't change, so each meadow needs a Keeper of its own.
@@ -27,7 +29,7 @@ pub view Keeper(number: MeadowNumber) {
     run while game.screen != :cover and not game.has_come_back
     restart on game.screen, game.stage, @moment
 
-    @slot.set(KeptJourney.of(game.journey, game.screen == :ending))
+    @slot.set(KeptJourney.of(game.journey, game.screen == :ending, KeptRival.of(game.rival)))
 
     // What was saved before is now out of date, and would give water back or take back a press.
     if @slot.has_failed { _ = Storage.set(:local, key_for(number), none) }

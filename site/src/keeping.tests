@@ -270,6 +270,7 @@ test "a kept journey that's damaged or impossible is ignored, and so is its dist
       kept[..kept.size / 2],
       kept.replace(`"past":[`, `"past":[{"stalk_water":16,"is_open":true,"clock":40000},`),
       kept.replace(`"stalk_water":58`, `"stalk_water":101`),
+      kept.replace(`"wild"`, `{"best":[16,76]}`),
     ] {
       tab.store(:local, "journey-8", damaged)
       tab.reload()
@@ -296,4 +297,19 @@ test "if the browser can't save, the game says so once and plays on, and no old 
   expect tab.is_visible("A spore took root 4.03 m away") and not tab.is_visible("Dismiss")
   tab.reload()
   expect tab.is_visible("Begin")
+}
+
+test "a journey from before there were rivals races the wild parasol, until it's started again" {
+  tab = open_game("/?meadow=8")
+  tab.store(:local, "bests", `{"distances":[[8,4034]],"stalks":[[8,[16,100]]]}`)
+  tab.store(
+    :local,
+    "journey-8",
+    `{"past":[],"tonight":{"stalk_water":16,"is_open":true,"clock":40000},"is_on_ending":false}`,
+  )
+  tab.reload()
+  expect tab.texts(css("header .rival")) == ["The wild parasol 1.36 m"]
+  tab.click("Start again")
+  tab.reload()
+  expect tab.texts(css("header .rival, .main-button")) == ["Your best 0.00 m", "Continue"]
 }

@@ -5,12 +5,14 @@ import locale
 import router
 import storage
 import time
-import ./rules/meadow { MeadowNumber, meadow_count }
+import ./rules/meadow { Meadow, MeadowNumber, meadow_count }
+import ./rules/rival { Rival }
 
 const first_day = time.Date { year: 2027, month: 1, day: 1 }
 
-// The longest finished journey in each meadow, in millimeters.
-data Bests { distances: Map<Int, Int> = Map() }
+// The longest finished journey in each meadow, in millimeters, and the drops in its stalks. A best
+// from before there were rivals has no stalks.
+data Bests { distances: Map<Int, Int> = Map(), stalks: Map<Int, List<Int>> = Map() }
 Bests is Json
 
 live bests = storage.slot("bests", Bests {})
@@ -39,8 +41,17 @@ pub fn link(number: MeadowNumber) -> Text {
 
 pub fn best(number: MeadowNumber) -> Int? { @bests.value.distances.get(number) }
 
-pub fn record(number: MeadowNumber, distance: Int) {
+// Who to race when there's no challenger.
+pub fn usual_rival(meadow: Meadow) -> Rival { best_as_rival(meadow) else Rival.wild(meadow) }
+
+fn best_as_rival(meadow: Meadow) -> Rival? {
+  rival = try Rival.of(:best, meadow, try @bests.value.stalks.get(meadow.number))
+  if rival.distance() == best(meadow.number) { rival } else { none }
+}
+
+pub fn record(number: MeadowNumber, distance: Int, take stalks: List<Int>) {
   @bests.change(it => if distance > (it.distances.get(number) else 0) {
     it.distances[number] = distance
+    it.stalks[number] = stalks
   })
 }

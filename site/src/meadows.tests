@@ -1,5 +1,10 @@
 import test_tabs { css, wait }
-import ./playing { begin, finish_short_journey, open_game, play_night, wait_for_dawn }
+import ./playing {
+  begin, come_back_to, finish_short_journey, logged, open_game, play_night, standings,
+  wait_for_dawn,
+}
+import ./rules/journey { played }
+import ./rules/meadow { Meadow }
 
 with test_tabs
 
@@ -58,7 +63,7 @@ test "a longer journey replaces the best, but only once it's finished" {
   expect tab.stored(:local, "bests") == `{"distances":[[1,1246],[2,500]]}`
 
   wait_for_dawn(tab)
-  expect tab.stored(:local, "bests") == `{"distances":[[1,1247],[2,500]]}`
+  expect tab.stored(:local, "bests") == `{"distances":[[1,1247],[2,500]],"stalks":[[1,[17,100]]]}`
 }
 
 test "two tabs that play at once each keep their meadow's best" {
@@ -79,5 +84,67 @@ test "two tabs that play at once each keep their meadow's best" {
   for i, tab in tabs {
     tab.reload()
     expect tab.texts(css(".meadow")) == ["Meadow {2 - i}, best {scores[i]}"]
+  }
+}
+
+test "the best is raced, with its mark from dusk, and stays the rival when there's a new one" {
+  set_time_limit(8m)
+  tab = come_back_to(played(Meadow(8), [16, 76, 16, 52, 76, 28, 58]), is_on_ending: true)
+  wait(1s)
+  tab.click("Try this meadow again")
+  expect tab.is_visible("Sprouting…")
+  expect tab.texts(css("header .rival, .mark")) == ["Your best 0.00 m", "16"]
+  play_night(tab, 16)
+  expect standings(tab) == ["4.03 m", "Your best 4.03 m", "Level"]
+  tab.click("Next night")
+  expect tab.texts(css(".mark")) == ["76"]
+  play_night(tab, 40)
+  expect standings(tab) == ["4.79 m", "Your best 8.37 m", "3.58 m behind"]
+
+  // Another tab sets a longer best meanwhile.
+  tab.store(:local, "bests", `{"distances":[[8,30000]]}`)
+  tab.click("Next night")
+  wait_for_dawn(tab)
+  tab.reload()
+  expect standings(tab) == ["4.79 m", "Your best 10.28 m", "5.49 m behind"]
+  tab.click("See the journey")
+  expect tab.texts(css(".verdict, .rival"))
+    == ["You lost by 18.42 m", "Your rival: Your best, 23.21 m"]
+  expect logged(tab, 2) == ["16", "40", "100", "", "", "", ""]
+  expect logged(tab, 9) == ["16", "76", "16", "52", "76", "28", "58"]
+  tab.resize(360, 640)
+  expect tab.bounding_box(css(".logbook")).height < 640.0
+  expect not tab.overflows_horizontally(css("html, .logbook > *"))
+}
+
+test "a best from before there were rivals shows and has to be beaten, but isn't raced" {
+  set_time_limit(4m)
+  tab = open_game("/?meadow=8")
+  tab.store(:local, "bests", `{"distances":[[8,23206]]}`)
+  tab.reload()
+  expect tab.texts(css(".rival, .meadow"))
+    == ["Your rival: The wild parasol, 13.16 m", "Meadow 8, best 23.21 m"]
+  tab.click("Begin")
+  play_night(tab, 16)
+  tab.click("Next night")
+  wait_for_dawn(tab)
+  tab.click("See the journey")
+  wait(1s)
+  expect tab.texts(css(".verdict, .best"))
+    == ["You lost by 9.13 m", "Your best in meadow 8 is 23.21 m."]
+  tab.click("Try this meadow again")
+  expect standings(tab) == ["0.00 m", "The wild parasol 0.00 m"]
+}
+
+test "the title screen follows another tab's best, unless its stalks don't go that far" {
+  tab = open_game("/?meadow=8")
+  for (distance, stalks, rival) in [
+    (4_034, "16,100", "Your best, 4.03 m"),
+    (9_000, "16,100", "The wild parasol, 13.16 m"),
+    (4_026, "22,100", "Your best, 4.03 m"),
+    (4_034, "16,101", "The wild parasol, 13.16 m"),
+  ] {
+    tab.store(:local, "bests", "\{\"distances\":[[8,{distance}]],\"stalks\":[[8,[{stalks}]]]}")
+    expect tab.texts(css(".rival")) == ["Your rival: {rival}"]
   }
 }

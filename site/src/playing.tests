@@ -2,7 +2,7 @@
 import json
 import test_tabs { BrowserTab, css, open_blank_tab, wait }
 import ./rules/journey { Journey, played }
-import ./rules/kept { KeptJourney }
+import ./rules/kept { KeptJourney, KeptRival }
 import ./rules/meadow { Meadow }
 import ./rules/night { Drops, time_after }
 
@@ -25,8 +25,13 @@ pub fn begin() -> BrowserTab {
   tab
 }
 
-pub fn keep(tab: BrowserTab, journey: Journey, is_on_ending: Bool = false) {
-  kept = json.encode(KeptJourney.of(journey, is_on_ending))
+pub fn keep(
+  tab: BrowserTab,
+  journey: Journey,
+  is_on_ending: Bool = false,
+  rival: KeptRival = :wild,
+) {
+  kept = json.encode(KeptJourney.of(journey, is_on_ending, rival))
   tab.store(:local, "journey-{journey.meadow.number}", kept)
 }
 
@@ -35,9 +40,10 @@ pub fn come_back_to(
   journey: Journey,
   is_on_ending: Bool = false,
   has_touch: Bool = false,
+  rival: KeptRival = :wild,
 ) -> BrowserTab {
   tab = open_game("/?meadow={journey.meadow.number}", has_touch: has_touch)
-  keep(tab, journey, is_on_ending: is_on_ending)
+  keep(tab, journey, is_on_ending: is_on_ending, rival: rival)
   tab.reload()
   tab
 }

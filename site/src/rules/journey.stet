@@ -161,7 +161,9 @@ pub fn Journey.night_at(self, index: Int) -> read Night? {
 }
 
 // The drops in each night's stalk, which are all that the player chose.
-pub fn Journey.stalks(self) -> List<Int> { @nights().map(night => Int(night.stalk_water)) }
+pub fn Journey.stalks(self) -> List<Int> {
+  @past.map(night => Int(night.stalk_water)) + [Int(@tonight.stalk_water)]
+}
 
 // Where the spores of all the nights have come down.
 pub fn Journey.landed(self) -> List<Int> {

@@ -4,30 +4,58 @@ import json { Json }
 import ./journey { Journey, has_its_spores, is_at_dusk }
 import ./meadow { Meadow }
 import ./night { Drops, Night, time_after }
+import ./rival { Rival }
 
 pub data KeptNight { stalk_water: Drops, is_open: Bool, clock: Int }
 KeptNight is Json
 
-pub data KeptJourney { past: List<KeptNight>, tonight: KeptNight, is_on_ending: Bool }
+// The lists have the drops in each night's stalk.
+pub type KeptRival = wild | best(List<Int>) | challenger(List<Int>)
+KeptRival is Json
+
+// A journey that was kept before there were rivals races the wild parasol.
+pub data KeptJourney {
+  past: List<KeptNight>,
+  tonight: KeptNight,
+  is_on_ending: Bool,
+  rival: KeptRival = :wild,
+}
+
 pub KeptJourney is Json
 
 fn KeptNight.of(night: Night) -> KeptNight {
   KeptNight { stalk_water: night.stalk_water, is_open: night.is_open, clock: night.clock }
 }
 
-pub fn KeptJourney.of(journey: Journey, is_on_ending: Bool) -> KeptJourney {
+pub fn KeptRival.of(rival: Rival) -> KeptRival {
+  match rival.kind {
+    :wild => :wild
+    :best => :best(rival.line.stalks())
+    :challenger => :challenger(rival.line.stalks())
+  }
+}
+
+pub fn KeptRival.replay(self, meadow: Meadow) -> Rival? {
+  match self {
+    :wild => Rival.wild(meadow)
+    :best(stalks) => Rival.of(:best, meadow, stalks)
+    :challenger(stalks) => Rival.of(:challenger, meadow, stalks)
+  }
+}
+
+pub fn KeptJourney.of(journey: Journey, is_on_ending: Bool, rival: KeptRival) -> KeptJourney {
   claim result.past.size == journey.past.size
   claim every i, night in journey.past { result.past[i] == KeptNight.of(night) }
 
   past = journey.past.map(KeptNight.of)
-  KeptJourney { past, tonight: KeptNight.of(journey.tonight), is_on_ending }
+  KeptJourney { past, tonight: KeptNight.of(journey.tonight), is_on_ending, rival }
 }
 
 // Gives none if no player could have left this in that meadow.
 pub fn KeptJourney.replay(self, meadow: Meadow) -> Journey? {
   // Every night comes back with its own stalk, cap and time, and none is added or left out.
   claim if result is some(journey) {
-    identical(journey.meadow, meadow) and KeptJourney.of(journey, @is_on_ending) == self
+    identical(journey.meadow, meadow) and KeptJourney.of(journey, @is_on_ending, @rival) == self
   }
 
   claim if result is some(journey) and @is_on_ending { journey.is_over() }
@@ -74,7 +102,7 @@ pub fn KeptJourney.replay(self, meadow: Meadow) -> Journey? {
 // No night's clock gets near the largest Size, which is two million years.
 spec fn was_kept(journey: Journey, meadow: Meadow, kept: KeptJourney) -> Bool {
   identical(journey.meadow, meadow)
-    and KeptJourney.of(journey, kept.is_on_ending) == kept
+    and KeptJourney.of(journey, kept.is_on_ending, kept.rival) == kept
     and (journey.is_over() or not kept.is_on_ending)
     and every night in journey.nights() { night.clock <= 1 << 56 }
 }

@@ -21,7 +21,8 @@ test "a journey comes back just as it was, whenever it's left" (
       :press => if journey.can_go_on() { journey.go_on() } else { journey.open_cap() }
     }
 
-    expect through_text(KeptJourney.of(journey, journey.is_over()), journey.meadow) == journey
+    expect through_text(KeptJourney.of(journey, journey.is_over(), :wild), journey.meadow)
+      == journey
   }
 }
 
@@ -29,7 +30,7 @@ test "a night comes back from either side of each moment at which it changes" {
   var journey = Journey(Meadow(8))
   journey.advance(each(0, 1_499, 1_500, 1_629, 1_630, 14_499, 14_500, 16_899, 16_900))
   if each(false, true) { journey.open_cap() }
-  expect through_text(KeptJourney.of(journey, false), journey.meadow) == journey
+  expect through_text(KeptJourney.of(journey, false, :wild), journey.meadow) == journey
 }
 
 fn opened(stalk_water: Drops, clock: Int = 40_000) -> KeptNight {
@@ -69,7 +70,7 @@ test "only a journey that's over has an ending" {
 
 test "whatever is kept, it's refused or comes back as it says" (kept: KeptJourney) {
   if kept.replay(Meadow(8)) is some(journey) {
-    expect KeptJourney.of(journey, kept.is_on_ending) == kept
+    expect KeptJourney.of(journey, kept.is_on_ending, kept.rival) == kept
   }
 }
 
