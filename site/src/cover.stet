@@ -12,8 +12,11 @@ pub view Cover() {
       "Rise above the grass, watch for a gust, and press to open. "
       "The farthest spore to find damp soil is tomorrow’s mushroom."
     </p>
-    <p class="rival"><Sentence text="Your rival: {words.name_and_distance(game.rival)}"/></p>
+    <div class="race">
+      <MeadowName/>
+      <p class="rival"><Sentence text="Your rival: {words.name_and_distance(game.rival)}"/></p>
+      if game.notice is some(notice) { <p class="notice" role="alert">{notice.text}</p> }
+    </div>
     <button id="main-button" class="main-button" autofocus on.click={game.press()}>"Begin"</button>
-    <MeadowName/>
   </div>
 }

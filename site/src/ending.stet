@@ -10,10 +10,10 @@ import ./words
 action copy_challenge() {
   restart if running
 
-  link = meadows.link(game.journey.meadow.number)
+  link = meadows.link(game.journey)
   challenge = "My parasols went {words.headline(game.journey)}. Can yours go farther? {link}"
   if await Clipboard.write(challenge) {
-    toasts.show("Copied. The link opens this meadow, with the same winds.")
+    toasts.show("Copied. The link opens this meadow, with your journey as the rival.")
   } else {
     notice = "This browser wouldn’t copy it. The link is {link}"
     _ = await toasts.show_with_button(notice, "Done", kind: :error, duration: 0s)

@@ -2,7 +2,9 @@
 import ./keeping
 import ./meadows
 import ./rules/journey { Journey }
+import ./rules/kept { KeptRival }
 import ./rules/meadow { Meadow }
+import ./rules/rival { Rival }
 
 // A hidden tab gets no frames. A longer gap counts as this many milliseconds, so the night waits.
 const longest_frame = 250
@@ -11,10 +13,18 @@ pub const double_click_time = 600ms
 
 pub type Screen = cover | meadow | ending
 
+pub table Notice | text: Str {
+  unreadable     | "That challenge couldn't be read."
+  replacing      | "Begin replaces the kept journey."
+}
+
 pub var screen = Screen.cover
 pub var is_paused = false
 pub var journey = Journey(Meadow(meadows.requested()))
-pub var rival = meadows.usual_rival(@journey.meadow)
+pub var rival = meadows.challenger(@journey.meadow) else meadows.usual_rival(@journey.meadow)
+
+// What the title screen has to say about the link that led to it.
+pub var notice: Notice? = none
 
 // Whether this is a kept journey that the player has yet to go on with.
 pub var has_come_back = false
@@ -22,7 +32,15 @@ pub var has_come_back = false
 pub live stage = @journey.tonight.stage()
 pub live is_held = @has_come_back and @stage != :settled
 
-task open_page { bring_back() }
+task open_page {
+  if @rival.kind != :challenger {
+    if meadows.has_challenge() { @notice = :unreadable }
+    return bring_back()
+  }
+
+  (_, kept_rival, _) = keeping.find(@journey.meadow) else return
+  if KeptRival.of(kept_rival) == KeptRival.of(@rival) { bring_back() } else { @notice = :replacing }
+}
 
 fn bring_back() {
   (kept, its_rival, is_on_ending) = keeping.find(@journey.meadow) else return
@@ -46,6 +64,11 @@ pub fn press() {
   }
 }
 
+// A stray touch on the title screen's picture mustn't cost a kept journey.
+pub fn press_picture() {
+  if @screen != :cover or @notice != :replacing { press() }
+}
+
 // This runs until a double press would be over. The night waits for it, so no moment is lost.
 action carry_on() {
   skip if running
@@ -64,19 +87,23 @@ pub action resume() {
   await sleep(double_click_time)
 }
 
-pub fn try_again() { begin(@journey.meadow) }
+pub fn try_again() {
+  meadow = @journey.meadow
+  begin(meadow, if @rival.stays_after(@journey) { @rival } else { meadows.usual_rival(meadow) })
+}
 
 pub fn try_another_meadow() {
-  begin(Meadow(meadows.move_on(@journey.meadow.number)))
+  meadow = Meadow(meadows.move_on(@journey.meadow.number))
+  begin(meadow, meadows.usual_rival(meadow))
   bring_back()
 
   // The second half of a double click mustn't go on with that journey, or start it again.
   if @has_come_back { resume() }
 }
 
-fn begin(meadow: Meadow) {
+fn begin(meadow: Meadow, take next_rival: Rival) {
   @journey = Journey(meadow)
-  @rival = meadows.usual_rival(meadow)
+  @rival = next_rival
   @screen = :meadow
   @has_come_back = false
 }
@@ -93,7 +120,9 @@ task name_meadow {
 task follow_best {
   restart on meadows.best(@journey.meadow.number)
 
-  if @screen == :cover { @rival = meadows.usual_rival(@journey.meadow) }
+  if @screen == :cover and @rival.kind != :challenger {
+    @rival = meadows.usual_rival(@journey.meadow)
+  }
 }
 
 task record_distance {

@@ -5,8 +5,9 @@ import locale
 import router
 import storage
 import time
+import ./rules/journey { Journey }
 import ./rules/meadow { Meadow, MeadowNumber, meadow_count }
-import ./rules/rival { Rival }
+import ./rules/rival { Rival, challenge_text, read_challenge }
 
 const first_day = time.Date { year: 2027, month: 1, day: 1 }
 
@@ -17,15 +18,24 @@ Bests is Json
 
 live bests = storage.slot("bests", Bests {})
 
+fn named() -> MeadowNumber? { MeadowNumber.of(try router.query("meadow")?.to_int()) }
+
 // The address can name a meadow, and otherwise there's a new one each day.
 pub fn requested() -> MeadowNumber {
-  if router.query("meadow")?.to_int() is some(number) and 1 <= number <= meadow_count {
-    return number
-  }
+  if named() is some(number) { return number }
 
   today = locale.local_date(Clock.now()) else first_day
   days = today.day_number() - first_day.day_number()
   1 + days.floor_mod(meadow_count)
+}
+
+pub fn has_challenge() -> Bool { router.query("rival") is not none }
+
+// Gives none unless the address names this meadow, and exactly one finished journey in it.
+pub fn challenger(meadow: Meadow) -> Rival? {
+  if named() != meadow.number { return none }
+  [text] = URLSearchParams(window.location.search).get_all("rival") else return none
+  read_challenge(meadow, text)
 }
 
 // Picks a different meadow.
@@ -33,10 +43,12 @@ pub fn move_on(from: MeadowNumber) -> MeadowNumber {
   1 + (from + Random.below(meadow_count - 1)) % meadow_count
 }
 
+// This leaves out any challenger, since the kept journey has its rival from then on.
 pub fn put_in_address(number: MeadowNumber) { router.replace("?meadow={number}") }
 
-pub fn link(number: MeadowNumber) -> Text {
-  "{window.location.origin}{window.location.pathname}?meadow={number}"
+pub fn link(journey: Journey) -> Text {
+  query = "?meadow={journey.meadow.number}&rival={challenge_text(journey)}"
+  "{window.location.origin}{window.location.pathname}{query}"
 }
 
 pub fn best(number: MeadowNumber) -> Int? { @bests.value.distances.get(number) }

@@ -27,7 +27,7 @@ test "a journey can be shared, and its distance is kept for that meadow alone" {
   expect tab.texts(css(".best")) == ["Your best in meadow 1 is 1.25 m."]
   tab.click("Copy a challenge")
   challenge = tab.copied() else ""
-  expect challenge.contains("1.25 m in 2 nights") and challenge.ends_with("/?meadow=1")
+  expect challenge.contains("1.25 m in 2 nights") and challenge.ends_with("/?meadow=1&rival=17-100")
 
   tab.click("Another meadow")
   other = tab.texts(css(".meadow"))
@@ -91,6 +91,8 @@ test "the best is raced, with its mark from dusk, and stays the rival when there
   set_time_limit(8m)
   tab = come_back_to(played(Meadow(8), [16, 76, 16, 52, 76, 28, 58]), is_on_ending: true)
   wait(1s)
+  tab.click("Copy a challenge")
+  expect (tab.copied() else "").ends_with("/?meadow=8&rival=16-76-16-52-76-28-58")
   tab.click("Try this meadow again")
   expect tab.is_visible("Sprouting…")
   expect tab.texts(css("header .rival, .mark")) == ["Your best 0.00 m", "16"]
@@ -115,6 +117,9 @@ test "the best is raced, with its mark from dusk, and stays the rival when there
   tab.resize(360, 640)
   expect tab.bounding_box(css(".logbook")).height < 640.0
   expect not tab.overflows_horizontally(css("html, .logbook > *"))
+  wait(1s)
+  tab.click("Copy a challenge")
+  expect (tab.copied() else "").ends_with("/?meadow=8&rival=16-40-100")
 }
 
 test "a best from before there were rivals shows and has to be beaten, but isn't raced" {
@@ -123,7 +128,7 @@ test "a best from before there were rivals shows and has to be beaten, but isn't
   tab.store(:local, "bests", `{"distances":[[8,23206]]}`)
   tab.reload()
   expect tab.texts(css(".rival, .meadow"))
-    == ["Your rival: The wild parasol, 13.16 m", "Meadow 8, best 23.21 m"]
+    == ["Meadow 8, best 23.21 m", "Your rival: The wild parasol, 13.16 m"]
   tab.click("Begin")
   play_night(tab, 16)
   tab.click("Next night")

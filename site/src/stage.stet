@@ -13,7 +13,7 @@ pub view Stage() {
     class="stage"
     role="img"
     aria-label="The meadow"
-    on.pointerdown={if event.button == 0 { game.press() }}
+    on.pointerdown={if event.button == 0 { game.press_picture() }}
     on.mount={await animate(element)}
   ></canvas>
 }

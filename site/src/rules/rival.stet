@@ -38,6 +38,18 @@ pub fn Rival.wild(meadow: Meadow) -> Rival {
   Rival { kind: :wild, line }
 }
 
+// A journey as a link gives it, such as "16-40-100".
+pub fn challenge_text(journey: Journey) -> Text {
+  journey.stalks().map(stalk_water => "{stalk_water}").join("-")
+}
+
+pub fn read_challenge(meadow: Meadow, text: Str) -> Rival? {
+  var stalks = List<Int>()
+  for figure in text.split('-') { stalks.push(try figure.parse_digits(10)) }
+
+  Rival.of(:challenger, meadow, stalks)
+}
+
 // Where its whole journey ends.
 pub fn Rival.distance(self) -> Int { @line.distance() }
 
@@ -67,6 +79,11 @@ pub fn Rival.grown(self, nights: Size) -> List<Pose> {
 pub fn Rival.mark(self, player: Journey) -> Drops? {
   night = try @line.night_at(player.past.size)
   if @kind == :best or @pose(player)?.is_open == true { night.stalk_water } else { none }
+}
+
+// Whether it's raced again when the player leaves this journey for another try.
+pub fn Rival.stays_after(self, player: Journey) -> Bool {
+  @kind == :challenger and not (player.is_over() and lead(player.distance(), @distance()) > 0)
 }
 
 // The millimeters to show for how far the player's total is ahead of the rival's.

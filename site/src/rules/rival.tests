@@ -19,7 +19,7 @@ test "a rival is level at every dawn with a player who makes its presses, and mo
 ) {
   (meadow, stalks) = (Meadow(number), choices + [100])
   finished = played(meadow, stalks)
-  rival = Rival.of(:challenger, meadow, finished.stalks()) else panic("a finished journey races")
+  rival = read_challenge(meadow, challenge_text(finished)) else panic("a finished journey races")
   expect rival.distance() == finished.distance()
   for nights in 1..=finished.night_number() {
     var player = played(meadow, stalks[..nights])
@@ -78,4 +78,20 @@ test "a dawn that comes before the rival has opened finds its night complete" {
 
   player.go_on()
   expect rival.pose(player) is none and rival.mark(player) is none and rival.grown(7).size == 1
+}
+
+test "a challenge has only figures, with a dash between each two" {
+  expect read_challenge(Meadow(8), "16-100")?.distance() == 4_034
+  text =
+    each("", "-", "16--100", "16-100-", "-16-100", "+16-100", "16- 100", "16.0-100", "9".repeat(30))
+  expect read_challenge(Meadow(8), text) is none
+}
+
+test "a challenger stays until a journey finishes ahead of it, as the totals are shown" {
+  rival = challenger([22, 100]) else panic("that's a finished journey")
+  expect rival.stays_after(played(Meadow(8), [50, 100]))
+    and rival.stays_after(played(Meadow(8), [16, 100]))
+  expect rival.stays_after(played(Meadow(8), [20]))
+    and not rival.stays_after(played(Meadow(8), [20, 100]))
+  expect not Rival.wild(Meadow(8)).stays_after(played(Meadow(8), [100]))
 }

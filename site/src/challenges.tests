@@ -1,0 +1,170 @@
+// Links that bring a challenger, all in meadow 8.
+import test_tabs { BrowserTab, css, wait }
+import ./playing {
+  come_back_to, grow_to, keep, logged, open_game, play_night, standings, wait_for_dawn,
+}
+import ./rules/journey { played }
+import ./rules/kept { KeptRival }
+import ./rules/meadow { Meadow }
+
+with test_tabs
+
+const warning = "Begin replaces the kept journey."
+
+fn introduction(tab: BrowserTab) -> List<Text> { tab.texts(css(".cover .rival, .cover .notice")) }
+
+// From a dawn, this lets the next night go by with no press.
+fn end_journey(tab: BrowserTab) {
+  tab.click("Next night")
+  wait_for_dawn(tab)
+  tab.click("See the journey")
+  wait(1s)
+}
+
+test "a challenger shows its drops only as it opens, and comes back by a reload or by its link" {
+  set_time_limit(6m)
+  link = "/?meadow=8&rival=16-76-16-52-76-28-58"
+  tab = open_game(link)
+  expect introduction(tab) == ["Your rival: The challenger, 23.21 m"]
+  tab.click("Begin")
+  grow_to(tab, 15)
+  expect tab.count(css(".mark")) == 0
+  grow_to(tab, 17)
+  expect tab.texts(css(".mark")) == ["16"]
+  play_night(tab, 50)
+  for way_back in 0..3 {
+    if way_back == 1 { tab.reload() }
+    if way_back == 2 { tab.visit(link) }
+    expect standings(tab) == ["1.42 m", "The challenger 4.03 m", "2.61 m behind"]
+    expect tab.texts(css(".dawn dd")) == ["12", "28", "10", "0"]
+  }
+
+  end_journey(tab)
+  expect tab.texts(css(".verdict, .best"))
+    == ["You lost by 21.79 m", "Your best in meadow 8 is 1.42 m."]
+  tab.click("Try this meadow again")
+  expect standings(tab) == ["0.00 m", "The challenger 0.00 m"]
+}
+
+test "a challenger stays after a dead heat, and gives way to the best once it's beaten" {
+  set_time_limit(8m)
+  tab = open_game("/?meadow=8&rival=22-100")
+  tab.click("Begin")
+  play_night(tab, 16)
+  expect standings(tab) == ["4.03 m", "The challenger 4.03 m", "Level"]
+  end_journey(tab)
+  expect tab.texts(css(".verdict")) == ["A dead heat"]
+  tab.click("Try this meadow again")
+  expect standings(tab) == ["0.00 m", "The challenger 0.00 m"]
+  play_night(tab, 20)
+  end_journey(tab)
+  expect tab.texts(css(".verdict, .rival"))
+    == ["You won by 0.05 m", "Your rival: The challenger, 4.03 m"]
+  tab.click("Try this meadow again")
+  for _ in 1..=2 {
+    expect tab.texts(css("header p"))
+      == ["Night 1 of 7", "0.00 m", "Your best 0.00 m", "Meadow 8, best 4.08 m"]
+    expect tab.texts(css(".mark")) == ["20"]
+    tab.reload()
+  }
+}
+
+test "a challenger whose line has ended stays at its distance, with no mushroom or mark" {
+  set_time_limit(6m)
+  tab = open_game("/?meadow=8&rival=16-100")
+  tab.click("Begin")
+  play_night(tab, 16)
+  expect standings(tab) == ["4.03 m", "The challenger 4.03 m", "Level"]
+  tab.click("Next night")
+  play_night(tab, 76)
+  expect standings(tab) == ["8.37 m", "The challenger 4.03 m", "4.34 m ahead"]
+  expect tab.texts(css(".mark")) == ["100"] and tab.count(css("svg .rival")) == 1
+  tab.click("Next night")
+  play_night(tab, 16)
+  expect standings(tab) == ["10.28 m", "The challenger 4.03 m", "6.25 m ahead"]
+  expect tab.count(css(".mark, svg .rival")) == 0
+
+  // That journey is ahead, but it hasn't finished.
+  tab.reload()
+  tab.click("Start again")
+  expect standings(tab) == ["0.00 m", "The challenger 0.00 m"]
+}
+
+test "a link's rival is ignored unless it's exactly one finished journey in a meadow that's named" {
+  set_time_limit(4m)
+  tab = open_game("/?meadow=8&rival=100")
+  expect introduction(tab) == ["Your rival: The challenger, 0.00 m"]
+  for rival in [
+    "16-76", "16-100-20", "16-101", "16-76-16-52-76-28-58-20", "abc", "", "16-100&rival=100",
+  ] {
+    tab.visit("/?meadow=8&rival={rival}")
+    expect introduction(tab)
+      == ["Your rival: The wild parasol, 13.16 m", "That challenge couldn't be read."]
+  }
+
+  for address in ["/?rival=16-100", "/?rival=100", "/?meadow=0&rival=100"] {
+    tab.visit(address)
+    expect introduction(tab)[0].starts_with("Your rival: The wild parasol, ")
+    expect tab.texts(css(".meadow, .notice")) == ["Meadow 60", "That challenge couldn't be read."]
+  }
+
+  keep(tab, played(Meadow(8), [16]))
+  tab.visit("/?meadow=8&rival=abc")
+  expect standings(tab) == ["4.03 m", "The wild parasol 1.36 m", "2.67 m ahead"]
+}
+
+test "a new challenger warns that it replaces the kept journey, and loses nothing until Begin" {
+  set_time_limit(120s)
+  tab = come_back_to(played(Meadow(8), [16, 40]))
+  tab.visit("/?meadow=8&rival=22-100")
+  tab.point_at(css(".stage"), 700.0, 500.0)
+  tab.pointer_down()
+  tab.pointer_up()
+  wait(2s)
+  expect introduction(tab) == ["Your rival: The challenger, 4.03 m", warning]
+  tab.visit("/?meadow=8")
+  expect standings(tab) == ["4.79 m", "The wild parasol 2.12 m", "2.67 m ahead"]
+
+  tab.visit("/?meadow=8&rival=22-100")
+  tab.click("Begin")
+  wait(2s)
+  tab.click(css(".stage"))
+  expect tab.is_visible("Drifting…")
+  tab.visit("/?meadow=8")
+  expect standings(tab) == ["0.00 m", "The challenger 0.00 m"]
+}
+
+test "a challenger isn't taken for another, or for a best that has the same stalks" {
+  rival: KeptRival = each(:best([22, 100]), :challenger([16, 100]))
+  tab = come_back_to(played(Meadow(8), [16]), rival: rival)
+  tab.visit("/?meadow=8&rival=22-100")
+  tab.store(:local, "bests", `{"distances":[[8,4034]],"stalks":[[8,[16,100]]]}`)
+  expect introduction(tab) == ["Your rival: The challenger, 4.03 m", warning]
+}
+
+test "the logbook has the nights that only the player played, and no challenger goes to another meadow" {
+  set_time_limit(120s)
+  tab = come_back_to(played(Meadow(8), [40, 40, 100]), is_on_ending: true, rival: :challenger([
+    16, 100,
+  ]))
+  expect logged(tab, 9) == ["16", "100", ""] and logged(tab, 10) == ["4.03 m", "None rooted", ""]
+  expect tab.texts(css(".verdict"))[0].starts_with("You lost")
+  wait(1s)
+  tab.click("Another meadow")
+  for _ in 1..=2 {
+    expect standings(tab) == ["0.00 m", "The wild parasol 0.00 m"]
+    tab.reload()
+  }
+}
+
+test "in a small window, the title screen has room for the rival, the warning and Begin" {
+  set_time_limit(120s)
+  tab = come_back_to(played(Meadow(8), [16]), has_touch: true)
+  tab.visit("/?meadow=8&rival=16-76-16-52-76-28-58")
+  for (width, height) in [(360, 640), (667, 375), (800, 600)] {
+    tab.resize(width, height)
+    expect tab.is_visible(warning) and not tab.overflows_horizontally(css("html, .cover"))
+    (title, button) = (tab.bounding_box(css("h1")), tab.bounding_box("Begin"))
+    expect title.y >= 0.0 and button.y + button.height <= F64(height)
+  }
+}
