@@ -60,6 +60,11 @@ pub view Help() {
           <b>"Damp soil. "</b>
           "It’s the green moss, and it gets scarcer. If no spore finds any, the journey ends."
         </li>
+        <li>
+          <b>"The race. "</b>
+          "The pale mushrooms are your rival’s: a challenger from a link, your best here, or the wild parasol. "
+          "It has your rules and your winds, and the water gauge marks where it opens. Finish farther on to win."
+        </li>
       </ul>
       <shortcuts.Sheet commands={commands}/>
     </div>

@@ -132,3 +132,9 @@ test "in any window, the help shows its start and the way back, and can be read 
     tab.press("escape")
   }
 }
+
+test "the help explains the race" {
+  tab = begin()
+  tab.press("p")
+  expect tab.has_text(css("dialog"), "The race. The pale mushrooms are your rival’s")
+}
