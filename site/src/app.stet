@@ -14,8 +14,10 @@ import ./stage { Stage }
 import ./top_bar { TopBar }
 import ./words
 
-// What's offered as a best is always a journey's own score.
-claim before meadows.record(_, distance, _) { Journey.distance returned distance }
+// What's offered as a best is always the player's own score and stalks, and never a rival's.
+claim before meadows.record(_, distance, stalks) {
+  distance == game.journey.distance() and stalks == game.journey.stalks()
+}
 
 with Lettering = CanvasLettering {}
 

@@ -100,6 +100,10 @@ pub fn Journey.open_cap(edit self) {
 
 // Plays tonight from dusk to dawn, with a press once the stalk has had this much water.
 pub fn Journey.play_night(edit self, stalk_water: Drops) {
+  proved require is_at_dusk(@tonight)
+  claim identical(@past, old @past)
+  claim @tonight.stalk_water == stalk_water and @tonight.stage() == :settled
+
   @advance(Size(time_after(stalk_water)))
   @open_cap()
   @advance(Size(@tonight.time_to_dawn()))
@@ -162,6 +166,9 @@ pub fn Journey.night_at(self, index: Int) -> read Night? {
 
 // The drops in each night's stalk, which are all that the player chose.
 pub fn Journey.stalks(self) -> List<Int> {
+  claim result.size == @past.size + 1
+  claim every i, night in @nights() { result[i] == night.stalk_water }
+
   @past.map(night => Int(night.stalk_water)) + [Int(@tonight.stalk_water)]
 }
 
@@ -210,4 +217,20 @@ pub fn Journey.go_on(edit self) {
   origin = @heir() else panic("a journey that can go on has an heir")
   next = dusk(@meadow, @night_number(), origin)
   @past.push(replace(edit @tonight, next))
+}
+
+// Two journeys in one meadow that have had the same stalks shed the same spores, with the same
+// heir.
+pub proof fn same_presses_same_night(one: Journey, other: Journey, index: Size) {
+  require identical(one.meadow, other.meadow)
+    and index <= one.past.size
+    and index <= other.past.size
+  require every i in 0..=index { one.nights()[i].stalk_water == other.nights()[i].stalk_water }
+  require one.nights()[index].stage() == :settled and other.nights()[index].stage() == :settled
+  claim identical(one.nights()[index].site, other.nights()[index].site)
+  claim heir_of(one.meadow, one.nights()[index]) == heir_of(other.meadow, other.nights()[index])
+
+  if index > 0 { same_presses_same_night(one, other, index - 1) }
+  prove one.nights()[index].site.origin == other.nights()[index].site.origin
+  prove identical(one.nights()[index].spores, other.nights()[index].spores)
 }

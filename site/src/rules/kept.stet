@@ -36,6 +36,15 @@ pub fn KeptRival.of(rival: Rival) -> KeptRival {
 }
 
 pub fn KeptRival.replay(self, meadow: Meadow) -> Rival? {
+  // It comes back as the rival that was kept, and a rival that was kept always comes back.
+  claim if result is some(rival) {
+    identical(rival.line.meadow, meadow) and KeptRival.of(rival) == self
+  }
+
+  claim every left: Rival {
+    if identical(left.line.meadow, meadow) and KeptRival.of(left) == self { result is not none }
+  }
+
   match self {
     :wild => Rival.wild(meadow)
     :best(stalks) => Rival.of(:best, meadow, stalks)

@@ -93,6 +93,9 @@ pub fn Night.last_drop_at(self) -> Int { time_after(@stalk_water) }
 
 // The time from a cap's starting to open until it's fully open and its last spore is down.
 pub fn Night.time_to_dawn(self) -> Int {
+  claim result >= 2_400
+  claim every spore in @spores { spore.lands_at <= @last_drop_at() + result }
+
   last_landing = @spores.map(spore => spore.lands_at).max() else 0
   max(opening_time, last_landing - @last_drop_at())
 }
