@@ -1,7 +1,7 @@
 // The other line of mushrooms in a race. It's a journey like the player's, played to its end before
 // the race begins.
 import ./gains { centimeters }
-import ./journey { Journey, heir_of, is_at_dusk, same_presses_same_night }
+import ./journey { Journey, is_at_dusk, same_presses_same_night }
 import ./meadow { Meadow }
 import ./night { Drops, Pose }
 
@@ -172,6 +172,9 @@ pub proof fn same_presses_are_level(rival: Rival, player: Journey) {
   claim if player.is_over() { rival.distance() == player.distance() }
 
   same_presses_same_night(player, rival.line, player.past.size)
+
+  // A night that ends one line ends the other.
+  prove if player.past.size < rival.line.past.size { player.can_go_on() }
 }
 
 // Between two dawns, nothing that the player does or waits for moves the rival's total.
