@@ -1,4 +1,5 @@
 import test_tabs { css, wait }
+import ./paint/lettering { FakeLettering, Lettering }
 import ./playing {
   begin, come_back_to, finish_short_journey, logged, open_game, play_night, standings,
   wait_for_dawn,
@@ -87,7 +88,8 @@ test "two tabs that play at once each keep their meadow's best" {
   }
 }
 
-test "the best is raced, with its mark from dusk, and stays the rival when there's a new one" {
+test "the best is raced, with its mark from dusk, and stays the rival when there's a new one"
+    with Lettering = FakeLettering() {
   set_time_limit(8m)
   tab = come_back_to(played(Meadow(8), [16, 76, 16, 52, 76, 28, 58]), is_on_ending: true)
   wait(1s)
@@ -109,7 +111,10 @@ test "the best is raced, with its mark from dusk, and stays the rival when there
   wait_for_dawn(tab)
   tab.reload()
   expect standings(tab) == ["4.79 m", "Your best 10.28 m", "5.49 m behind"]
+  _ = Lettering.collect()
   tab.click("See the journey")
+  painted = Lettering.collect().map(writing => writing.text)
+  expect painted.has("4.79 m") and painted.has("Your best, 23.21 m")
   expect tab.texts(css(".verdict, .rival"))
     == ["You lost by 18.42 m", "Your rival: Your best, 23.21 m"]
   expect logged(tab, 2) == ["16", "40", "100", "", "", "", ""]
