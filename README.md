@@ -3,7 +3,8 @@
 A one-button game on a 2D canvas. A parasol mushroom has 100 drops of water for the night, and each
 drop makes either 3 mm of stalk or one spore. It rises until you press, and then its cap slowly
 opens into the wind. The farthest spore to find damp soil is the next night's mushroom. After seven
-nights, the journey becomes one long panorama that you can explore and save.
+nights, the journey becomes one long panorama that you can explore and save. You race a rival, which
+may be a friend's journey or your own best.
 
 It's written in Stet, whose pages are experimental. It has only been tried in Chromium.
 
@@ -55,8 +56,13 @@ journey, and totals that show the same are level.
 - Start again and Try this meadow again keep a challenger unless that journey finished ahead of it,
   and otherwise choose afresh. Another meadow takes no challenger along.
 - A link whose challenger isn't the kept journey's rival opens on the title screen, with a warning.
-  Nothing is lost until Begin.
-- The panorama's tour reaches your flag within 20 seconds.
+  Nothing is lost until Begin, and a press on the picture doesn't begin there. A challenger isn't the
+  same rival as your best or the wild parasol, even if it has the same drops.
+- A link with two `rival=` parts can't be read. Begin takes `rival=` out of the address.
+- A journey of 0.00 m sets no best, and one that only equals a best doesn't replace it.
+- The picture keeps the rival's earlier mushrooms, as it keeps yours. The map has only tonight's.
+- The panorama's tour reaches your flag within 20 seconds, and stops there, even if the rival's is
+  farther on.
 
 ## Coming back
 
@@ -72,7 +78,7 @@ brings it back, at the same moment of the night, at the same dawn, or on the end
   For the new day's meadow, open the page without `?meadow=`.
 - Two tabs on one meadow each play their own journey, and the last to save is kept. A tab saves as
   its night goes on and at each press, but not while it's left at a dawn or on the ending.
-- A kept journey that's damaged, or couldn't have been played, is ignored.
+- A kept journey is ignored if it or its rival is damaged, or couldn't have been played.
 - If the browser can't save, the game plays on, but a reload then loses the journey. It doesn't go
   back to an earlier save. Stet's own notice says that the save failed, and lies over a phone's
   button until it's dismissed. The picture still takes a press.
@@ -86,8 +92,9 @@ these hold, and are only tested:
 - When the new mushroom is 2 m away or less, the picture at dawn shows its flag, its parent, and the
   counts from the parent's patch to its own.
 - The dawn report and the help keep each figure on one line with its unit.
-- The logbook has a row for each night, and fits on one screen with no sideways scrolling. Its
-  last column has a margin.
+- The dawn report covers neither total, and the title screen has room for its warning and Begin.
+- The logbook has a row for each night that either line played, and fits on one screen with no
+  sideways scrolling. Its last column has a margin. On an upright phone, its headings are turned.
 - The panorama's zoom buttons are under the picture, and cover none of it.
 
 ## The rules, and how they're checked
@@ -119,7 +126,7 @@ these hold, and are only tested:
   and none of them landed on damp soil farther on. A journey ends at the seventh dawn, or at the first
   with no spore on damp soil, and at no other time. The score is the place of tonight's farthest spore
   that's down on damp soil, or else of tonight's mushroom, on the seventh night too. It starts at 0 and
-  never falls, and no spore of any night is down on damp soil beyond it. Only a journey's score is ever
+  never falls, and no spore of any night is down on damp soil beyond it. Only the player's score is ever
   offered as a best. No spore is counted upwind, since a landing place is clamped.
 - Only tested: That a spore drifts to its landing place without a jump. That a best is saved
   only for a finished journey, for its own meadow, and only if it's longer. The flag, the figures that
@@ -153,6 +160,29 @@ or repeats a spore.
 - Only tested: That the page saves at each press, and in each frame before dawn, and that it reads
   back the text that it saved. Continue, Start again, two tabs, and a browser that can't save.
 
+**A rival goes exactly as far as a player who made the same presses.** No link can claim more.
+
+- Proved: A rival is a finished journey, which keeps all the rules above. A list of drops makes a rival
+  just when it's that of a finished journey in that meadow, and the rival then has those drops. The
+  wild parasol has 60 in every stalk. At each dawn, and at the end, a rival is exactly level with a
+  player whose stalks have been the same. Its total starts at 0, moves only at dawn, and stays at its
+  distance once its line has ended. Its mark is tonight's drops, and is given out at just the times
+  that are listed above. A rival that's written down comes back as the same kind, with the same drops.
+- Only tested: Reading and writing a link, which rival is chosen, and that the page keeps it with the
+  journey. That its mushroom grows on your clock, and how that, the mark and the flags are drawn.
+
+**A rival changes nothing of the player's.** The rules of a journey are never given the rival.
+
+- Proved: Only the player's own score and drops are ever offered as a best.
+- Only tested: That the page's water, counts and distances are what they were before there were rivals,
+  and that the pale mushroom is painted behind yours.
+
+**Every lead and margin is the difference between the two totals as they're shown.**
+
+- Proved: The lead that's worked out from two totals is the difference of their centimeters. It's level
+  just when those are equal, and whoever went farther is never behind.
+- Only tested: That the dawn report and the ending give it the right totals, and put it into words.
+
 The proofs are about calls that return, and don't rule out a panic. Apart from the number of beads,
 nothing about the drawing, the words or the controls is proved. The claims about the best and the beads
 rest on Stet's experimental model of a page. The physics is only tested: height and gusts both carry
@@ -166,11 +196,12 @@ painted over. No test listens to the sound, or has the browser refuse to copy a 
 
 - site/src/rules has the game and its claims, with no vars or views. Start at night.stet. A kept
   journey is only its presses and times, so the same presses in the same meadow have to go on landing
-  the same spores. A change to the ground, the wind or the flights would change kept journeys too.
+  the same spores. A change to the ground, the wind or the flights would change kept journeys too, and
+  every challenge link and best that's raced.
 - site/src/paint draws a journey on a canvas, and keeps no state. It writes all text through the
   `Lettering` port, so that tests can read it.
-- site/src/game.stet holds the journey that's being played. The files beside it are the views, the
-  words, the sound and what's saved.
+- site/src/game.stet holds the journey that's being played, and its rival. The files beside it are the
+  views, the words, the sound and what's saved.
 
 The page uses Stet's look, icons, data table, zoomable frame, dialog, toasts, tooltips and shortcuts.
 The map and the chart are hand-written SVG, since this copy of Stet has no part for charts.
