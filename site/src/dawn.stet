@@ -14,7 +14,7 @@ pub view DawnReport(journey: Journey, rival: Rival) {
     <div role="status">
       <h2><Sentence text={words.outcome(journey)}/></h2>
       <p class="landed">"{@counts.total().with_noun("spore", "spores")} landed"</p>
-      <p class="lead">{words.standing(journey, rival)}</p>
+      <p class="lead"><Sentence text={words.standing(journey, rival)}/></p>
       <dl>
         for ground in Ground.all {
           <div class={ground.name}><dt>{ground.label}</dt><dd>"{@counts.on(ground)}"</dd></div>
