@@ -95,9 +95,12 @@ fn without_gap(middle: F64, shown: F64) -> F64 {
 
 fn paint(canvas: HTMLCanvasElement, journey: Journey, rival: Rival) {
   camera = panorama_camera(journey, rival)
-  density = min(2.0, widest_canvas / camera.width)
+
+  // A canvas has a whole number of rows. Losing part of one would change a long picture's shape.
+  rows = (camera.height * min(2.0, widest_canvas / camera.width)).floor()
+  density = rows / camera.height
   canvas.width = camera.width * density
-  canvas.height = camera.height * density
+  canvas.height = rows
   pen = canvas.get_context("2d") else return
   pen.scale(density, density)
   paint_panorama(pen, camera, journey, rival)
