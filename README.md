@@ -15,7 +15,8 @@ It's written in Stet, whose pages are experimental. It has only been tried in Ch
 
 ## Playing
 
-Press Space, the button or the picture to open the cap. P pauses and explains, and M mutes.
+Press Space, the button or the picture to open the cap. P pauses and explains, and M mutes. Against
+your best, R repeats its night.
 
 Get above the grass, and open about a second before a gust. Gusts roll in from the left, and the
 map under the picture shows each one coming, along with the damp soil ahead. At dawn, a chart shows
@@ -64,6 +65,22 @@ journey, and totals that show the same are level.
 - The panorama's tour reaches your flag within 20 seconds, and stops there, even if the rival's is
   farther on.
 
+## Repeat
+
+In a race against your best, Repeat or R makes tonight's press for you. The cap opens with exactly
+the mark's drops in its stalk, however slow the device is, and wherever your mushroom stands. The
+night goes at its usual pace, and counts like any other.
+
+- It's offered from dusk until the cap opens, or the stalk has had more than the mark's drops. A mark
+  of 0 opens as the sprouting ends. It isn't offered for a mark of 100, once the best's line has
+  ended, or against another rival.
+- Once it's been used, it reads "Opening at 76" until the cap opens. It can't be taken back, but an
+  ordinary press still opens sooner. It lasts for that night alone, and a reload keeps it.
+- It does nothing while the game is paused. It's dimmed, and does nothing, while the night waits for
+  Continue and for the half second after.
+- Its place beside the main button is kept all through a race against your best, so the main button
+  doesn't move or change its size as Repeat comes and goes. A click on it leaves Space to the game.
+
 ## Coming back
 
 The browser keeps the latest journey in each meadow, from Begin onward. Opening that meadow again
@@ -95,6 +112,7 @@ these hold, and are only tested:
 - The dawn report covers neither total, and the title screen has room for its warning and Begin.
 - The logbook has a row for each night that either line played, and fits on one screen with no
   sideways scrolling. Its last column has a margin. On an upright phone, its headings are turned.
+- No button lies on another or on a gauge, even with Repeat and Start again both shown.
 - The panorama's zoom buttons are under the picture, and cover none of it.
 
 ## The rules, and how they're checked
