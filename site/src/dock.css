@@ -13,6 +13,32 @@
 .main-button { flex: 1; width: auto; padding-inline: 0; white-space: nowrap }
 .start-again { flex: none; height: auto; padding-inline: 0.9rem; border-radius: 2rem; touch-action: manipulation }
 
+/* Repeat has a place of its own for the whole race, so nothing moves as it comes and goes.
+   On the left, it would take the second half of a double click on "Try this meadow again". */
+.against-best { position: relative; padding-right: 4.75rem }
+.against-best .main-button { font-size: 1.1rem }
+.repeat { position: absolute; right: 0; touch-action: manipulation }
+.repeat.used { background: var(--pale); color: var(--earth) }
+
+.repeat, .against-best .start-again {
+  width: 4.25rem;
+  height: 100%;
+  padding: 0;
+  border-radius: 1rem;
+  font-size: 0.8125rem;
+  line-height: 1.15;
+  white-space: normal;
+  text-wrap: balance;
+}
+
+.against-best .start-again { height: auto; padding-inline: 0.5rem }
+
+/* With this much room, the main button has its usual size and place. */
+@media (min-width: 56rem) {
+  .against-best { box-sizing: content-box; padding-left: 4.75rem }
+  .against-best .main-button { font-size: 1.25rem }
+}
+
 .gauge p {
   display: flex;
   justify-content: space-between;

@@ -1,4 +1,4 @@
-// The instruments and the button, under the picture.
+// The instruments and the buttons, under the picture.
 import ./game
 import ./lookout { Lookout }
 import ./rules/night { Drops, Night }
@@ -11,9 +11,10 @@ pub view Dock() {
       rival={game.rival.pose(game.journey)}
     />
     <WaterGauge night={game.journey.tonight} mark={game.rival.mark(game.journey)}/>
-    <div class="buttons">
+    <div class="buttons" class.against-best={game.rival.kind == :best}>
       <MainButton/>
       if game.has_come_back and not game.journey.is_over() { <StartAgain/> }
+      if game.offered_mark is not none { <Repeat/> }
     </div>
     <Clearance/>
   </footer>
@@ -40,6 +41,24 @@ view MainButton() {
     on.click={game.press()}
   >
     {@label}
+  </button>
+}
+
+// A pointer never gives this the focus, so Space stays with the game. The keyboard may, and it's
+// handed back once the button has been used.
+view Repeat() {
+  <button
+    class="repeat"
+    class.used={game.opening_at is not none}
+    aria-disabled={not game.can_repeat}
+    on.mousedown={event.prevent_default()}
+    on.keydown.space={event.stop_propagation()}
+    on.click={
+      Window.focus("main-button")
+      game.use_repeat()
+    }
+  >
+    if game.opening_at is some(drops) { "Opening at {drops}" } else { "Repeat" }
   </button>
 }
 

@@ -1,9 +1,10 @@
-// The journey that's being played, and the one thing that the player can do to it.
+// The journey that's being played, and what the player can do to it.
 import ./keeping
 import ./meadows
 import ./rules/journey { Journey }
 import ./rules/kept { KeptRival }
 import ./rules/meadow { Meadow }
+import ./rules/repeat { advance_repeating, repeat_mark }
 import ./rules/rival { Rival }
 
 // A hidden tab gets no frames. A longer gap counts as this many milliseconds, so the night waits.
@@ -29,8 +30,19 @@ pub var notice: Notice? = none
 // Whether this is a kept journey that the player has yet to go on with.
 pub var has_come_back = false
 
+// Whether the player has used Repeat tonight.
+var has_used_repeat = false
+
 pub live stage = @journey.tonight.stage()
 pub live is_held = @has_come_back and @stage != :settled
+
+// The drops that Repeat offers to open at, and those that it's going to.
+pub live offered_mark = repeat_mark(@rival, @journey)
+pub live opening_at = if @has_used_repeat { @offered_mark } else { none }
+
+pub live can_repeat = @screen == :meadow
+  and @offered_mark is not none
+  and not (@is_paused or @is_held or carry_on.running)
 
 task open_page {
   if @rival.kind != :challenger {
@@ -58,10 +70,19 @@ pub fn press() {
   match @screen {
     :cover => @screen = :meadow
     :meadow if @journey.is_over() => @screen = :ending
-    :meadow if @stage == :settled => @journey.go_on()
+    :meadow if @stage == :settled => go_on()
     :meadow => @journey.open_cap()
     :ending => return
   }
+}
+
+fn go_on() {
+  @journey.go_on()
+  @has_used_repeat = false
+}
+
+pub fn use_repeat() {
+  if @can_repeat { @has_used_repeat = true }
 }
 
 // A stray touch on the title screen's picture mustn't cost a kept journey.
@@ -106,6 +127,7 @@ fn begin(meadow: Meadow, take next_rival: Rival) {
   @rival = next_rival
   @screen = :meadow
   @has_come_back = false
+  @has_used_repeat = false
 }
 
 // A reload has to open the journey's own meadow, even if midnight has brought a new one.
@@ -139,7 +161,12 @@ task pass_time {
   var last_frame = (await Window.next_frame()).round()
   loop {
     now = (await Window.next_frame()).round()
-    @journey.advance(u16((now - last_frame).to_int_clamped(0, longest_frame)))
+    elapsed = u16((now - last_frame).to_int_clamped(0, longest_frame))
+    match @opening_at {
+      some(mark) => advance_repeating(edit @journey, mark, elapsed)
+      none => @journey.advance(elapsed)
+    }
+
     last_frame = now
   }
 }

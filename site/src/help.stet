@@ -5,10 +5,11 @@ import ./game
 import ./sentence { Sentence }
 import ./sound
 
-type Shortcut = press | help | sound
+type Shortcut = press | repeat | help | sound
 
 const commands: List<shortcuts.Command<Shortcut>> = [
   shortcuts.Command { id: :press, label: "Open the parasol, or go on", keys: "space" },
+  shortcuts.Command { id: :repeat, label: "Repeat your best’s night", keys: "r" },
   shortcuts.Command { id: :help, label: "Pause, and show this help", keys: "p" },
   shortcuts.Command { id: :sound, label: "Mute or unmute", keys: "m" },
 ]
@@ -26,6 +27,7 @@ pub fn hear_key(event: KeyEvent) {
   shortcut = @listener.press(event, offered) else return
   match shortcut {
     :press => game.press()
+    :repeat => game.use_repeat()
     :help => game.pause()
     :sound => sound.toggle()
   }
@@ -64,6 +66,10 @@ pub view Help() {
           <b>"The race. "</b>
           "The pale mushrooms are your rival’s: a challenger from a link, your best here, or the wild parasol. "
           "It has your rules and your winds, and the water gauge marks where it opens. Finish farther on to win."
+        </li>
+        <li>
+          <b>"Repeat. "</b>
+          "Against your best, it opens tonight’s cap exactly at the mark. You can still press to open sooner."
         </li>
       </ul>
       <shortcuts.Sheet commands={commands}/>

@@ -138,3 +138,11 @@ test "the help explains the race" {
   tab.press("p")
   expect tab.has_text(css("dialog"), "The race. The pale mushrooms are your rival’s")
 }
+
+test "the help explains Repeat, and lists its key" {
+  tab = begin()
+  tab.press("p")
+  expect tab.has_text(css("dialog"), "Repeat. Against your best, it opens tonight’s cap exactly at")
+  expect tab.texts(css("dialog dt"))[1] == "Repeat your best’s night"
+  expect tab.texts(css("dialog dd"))[1] == "R"
+}
