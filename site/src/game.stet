@@ -50,15 +50,16 @@ task open_page {
     return bring_back()
   }
 
-  (_, kept_rival, _) = keeping.find(@journey.meadow) else return
+  kept_rival = keeping.find(@journey.meadow)?.rival else return
   if KeptRival.of(kept_rival) == KeptRival.of(@rival) { bring_back() } else { @notice = :replacing }
 }
 
 fn bring_back() {
-  (kept, its_rival, is_on_ending) = keeping.find(@journey.meadow) else return
-  @journey = kept
-  @rival = its_rival
-  @screen = if is_on_ending { :ending } else { :meadow }
+  kept = keeping.find(@journey.meadow) else return
+  @journey = kept.journey
+  @rival = kept.rival
+  @has_used_repeat = kept.is_repeating
+  @screen = if kept.is_on_ending { :ending } else { :meadow }
   @has_come_back = true
 }
 

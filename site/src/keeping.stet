@@ -5,16 +5,20 @@ import ./game
 import ./rules/journey { Journey }
 import ./rules/kept { KeptJourney, KeptRival }
 import ./rules/meadow { Meadow, MeadowNumber }
+import ./rules/repeat { repeat_mark }
 import ./rules/rival { Rival }
 
 // Each meadow has its own key, so tabs in different meadows never write over each other.
 fn key_for(number: MeadowNumber) -> Text { "journey-{number}" }
 
-// The meadow's journey, its rival and whether it was left on the ending, unless it's missing or
-// damaged.
-pub fn find(meadow: Meadow) -> (Journey, Rival, Bool)? {
+pub data Found { journey: Journey, rival: Rival, is_on_ending: Bool, is_repeating: Bool }
+
+// The meadow's journey as it was left, unless it's missing or damaged.
+pub fn find(meadow: Meadow) -> Found? {
   kept = try json.try_decode<KeptJourney>(try Storage.get(:local, key_for(meadow.number)))
-  (try kept.replay(meadow), try kept.rival.replay(meadow), kept.is_on_ending)
+  (journey, rival) = (try kept.replay(meadow), try kept.rival.replay(meadow))
+  if kept.is_repeating and repeat_mark(rival, journey) is none { return none }
+  Found { journey, rival, is_on_ending: kept.is_on_ending, is_repeating: kept.is_repeating }
 }
 
 // A slot's key can't change, so each meadow needs a Keeper of its own.
@@ -27,9 +31,16 @@ pub view Keeper(number: MeadowNumber) {
   // A phone may drop the page with no warning, so this saves in every frame.
   task save {
     run while game.screen != :cover and not game.has_come_back
-    restart on game.screen, game.stage, @moment
+    restart on game.screen, game.stage, game.opening_at, @moment
 
-    @slot.set(KeptJourney.of(game.journey, game.screen == :ending, KeptRival.of(game.rival)))
+    @slot.set(
+      KeptJourney.of(
+        game.journey,
+        game.screen == :ending,
+        KeptRival.of(game.rival),
+        is_repeating: game.opening_at is not none,
+      )
+    )
 
     // What was saved before is now out of date, and would give water back or take back a press.
     if @slot.has_failed { _ = Storage.set(:local, key_for(number), none) }

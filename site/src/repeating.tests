@@ -211,6 +211,58 @@ test "the keyboard can work the button, and Space then belongs to the game" {
   expect buttons(tab) == ["Drifting…"] and spores_left(tab) == 98
 }
 
+test "a reload doesn't take Repeat back, even before the next frame" {
+  set_time_limit(4m)
+  tab = race_best()
+  grow_to(tab, 10)
+  tab.press("r")
+  tab.reload()
+  wait(2s)
+  expect buttons(tab) == ["Continue", "Start again", "Opening at 16"] and spores_left(tab) == 90
+  tab.click("Continue")
+  wait_for_cap(tab)
+  tab.reload()
+  expect buttons(tab) == ["Continue", "Start again"]
+  tab.click("Continue")
+  wait_for_dawn(tab)
+  expect standings(tab) == ["4.03 m", "Your best 4.03 m", "Level"]
+  tab.click("Next night")
+  tab.reload()
+  expect buttons(tab) == ["Continue", "Start again", "Repeat"]
+}
+
+test "Repeat belongs to its own tab's journey, and Start again leaves it behind" {
+  set_time_limit(120s)
+  (first, second) = (open_with_best(long_best), open_game("/?meadow=8"))
+  for tab in [first, second] { tab.click("Begin") }
+  first.press("r")
+  wait(500ms)
+  expect buttons(second) == ["Sprouting…", "Repeat"]
+  second.close()
+  wait(500ms)
+  first.reload()
+  expect first.is_visible("Opening at 16")
+  first.click("Start again")
+  expect buttons(first) == ["Sprouting…", "Repeat"]
+}
+
+test "a kept journey from before Repeat offers it, and one with an impossible Repeat is ignored" {
+  set_time_limit(120s)
+  tab = open_game("/?meadow=8")
+  for (drops, rival, more, offered) in [
+    (16, "best", "", "Repeat"),
+    (16, "best", `,"is_repeating":true`, "Opening at 16"),
+    (17, "best", `,"is_repeating":true`, "Begin"),
+    (16, "challenger", `,"is_repeating":true`, "Begin"),
+  ] {
+    night = "\{\"stalk_water\":{drops},\"is_open\":false,\"clock\":{1_500 + 130 * drops}}"
+    fields = "\"tonight\":{night},\"is_on_ending\":false,\"rival\":\{\"{rival}\":[16,100]}{more}"
+    tab.store(:local, "journey-8", "\{\"past\":[],{fields}}")
+    tab.reload()
+    expect tab.texts(css(".repeat, .cover button")) == [offered]
+  }
+}
+
 // Checks the dock in each window, and gives the places of the things that mustn't move.
 fn layouts(tab: BrowserTab) -> List<List<test_tabs.BoundingBox>> {
   [(360, 640), (641, 640), (667, 375), (896, 600), (1_280, 800)].map(((width, height)) => {

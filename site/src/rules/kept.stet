@@ -13,12 +13,14 @@ KeptNight is Json
 pub type KeptRival = wild | best(List<Int>) | challenger(List<Int>)
 KeptRival is Json
 
-// A journey that was kept before there were rivals races the wild parasol.
+// A journey that was kept before there were rivals races the wild parasol. `is_repeating` is
+// whether Repeat has been used, and has yet to open tonight's cap.
 pub data KeptJourney {
   past: List<KeptNight>,
   tonight: KeptNight,
   is_on_ending: Bool,
   rival: KeptRival = :wild,
+  is_repeating: Bool = false,
 }
 
 pub KeptJourney is Json
@@ -52,19 +54,25 @@ pub fn KeptRival.replay(self, meadow: Meadow) -> Rival? {
   }
 }
 
-pub fn KeptJourney.of(journey: Journey, is_on_ending: Bool, rival: KeptRival) -> KeptJourney {
+pub fn KeptJourney.of(
+  journey: Journey,
+  is_on_ending: Bool,
+  rival: KeptRival,
+  is_repeating: Bool = false,
+) -> KeptJourney {
   claim result.past.size == journey.past.size
   claim every i, night in journey.past { result.past[i] == KeptNight.of(night) }
 
   past = journey.past.map(KeptNight.of)
-  KeptJourney { past, tonight: KeptNight.of(journey.tonight), is_on_ending, rival }
+  KeptJourney { past, tonight: KeptNight.of(journey.tonight), is_on_ending, rival, is_repeating }
 }
 
 // Gives none if no player could have left this in that meadow.
 pub fn KeptJourney.replay(self, meadow: Meadow) -> Journey? {
   // Every night comes back with its own stalk, cap and time, and none is added or left out.
   claim if result is some(journey) {
-    identical(journey.meadow, meadow) and KeptJourney.of(journey, @is_on_ending, @rival) == self
+    identical(journey.meadow, meadow)
+      and KeptJourney.of(journey, @is_on_ending, @rival, is_repeating: @is_repeating) == self
   }
 
   claim if result is some(journey) and @is_on_ending { journey.is_over() }
@@ -111,7 +119,8 @@ pub fn KeptJourney.replay(self, meadow: Meadow) -> Journey? {
 // No night's clock gets near the largest Size, which is two million years.
 spec fn was_kept(journey: Journey, meadow: Meadow, kept: KeptJourney) -> Bool {
   identical(journey.meadow, meadow)
-    and KeptJourney.of(journey, kept.is_on_ending, kept.rival) == kept
+    and KeptJourney.of(journey, kept.is_on_ending, kept.rival, is_repeating: kept.is_repeating)
+      == kept
     and (journey.is_over() or not kept.is_on_ending)
     and every night in journey.nights() { night.clock <= 1 << 56 }
 }

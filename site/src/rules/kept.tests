@@ -70,7 +70,8 @@ test "only a journey that's over has an ending" {
 
 test "whatever is kept, it's refused or comes back as it says" (kept: KeptJourney) {
   if kept.replay(Meadow(8)) is some(journey) {
-    expect KeptJourney.of(journey, kept.is_on_ending, kept.rival) == kept
+    expect KeptJourney.of(journey, kept.is_on_ending, kept.rival, is_repeating: kept.is_repeating)
+      == kept
   }
 }
 
