@@ -69,7 +69,7 @@ view StartAgain() {
     on.keydown.space={event.stop_propagation()}
     on.click={
       Window.focus("main-button")
-      game.try_again()
+      game.start_again()
     }
   >
     "Start again"

@@ -114,6 +114,14 @@ pub fn try_again() {
   begin(meadow, if @rival.stays_after(@journey) { @rival } else { meadows.usual_rival(meadow) })
 }
 
+pub fn start_again() {
+  was_against_best = @rival.kind == :best
+  try_again()
+
+  // Repeat then appears where this button was, and mustn't take the second half of a double click.
+  if @rival.kind == :best and not was_against_best { resume() }
+}
+
 pub fn try_another_meadow() {
   meadow = Meadow(meadows.move_on(@journey.meadow.number))
   begin(meadow, meadows.usual_rival(meadow))

@@ -1,6 +1,10 @@
 // Repeat as the page offers it. These are all in meadow 8.
-import test_tabs { BrowserTab, css, wait }
-import ./playing { grow_to, logged, open_game, play_night, spores_left, standings, wait_for_dawn }
+import test_tabs { BoundingBox, BrowserTab, css, wait }
+import ./playing {
+  grow_to, keep, logged, open_game, play_night, rising_after, spores_left, standings, wait_for_dawn,
+}
+import ./rules/journey { played }
+import ./rules/kept { KeptRival }
 import ./rules/meadow { Meadow }
 import ./rules/rival { Rival }
 
@@ -263,9 +267,51 @@ test "a kept journey from before Repeat offers it, and one with an impossible Re
   }
 }
 
+test "a double click on Start again doesn't use a Repeat that takes its place" {
+  set_time_limit(120s)
+  tab = open_with_best(long_best)
+  rival: KeptRival = each(:wild, :best(long_best))
+  keep(tab, rising_after([], 10), rival: rival)
+  tab.resize(360, 640)
+  tab.reload()
+  tab.hover("Start again")
+  for _ in 1..=2 {
+    tab.pointer_down()
+    tab.pointer_up()
+    wait(500ms)
+  }
+
+  expect buttons(tab) == ["Sprouting…", "Repeat"]
+}
+
+test "in any window, Repeat is clear of a double click on Begin or Try this meadow again" {
+  set_time_limit(4m)
+  tab = open_with_best(long_best, has_touch: each(false, true))
+  begins = in_each_window(tab, "Begin")
+  tab.click("Begin")
+  repeats = in_each_window(tab, "Repeat")
+  keep(tab, played(Meadow(8), [16, 100]), is_on_ending: true)
+  tab.reload()
+
+  // The ending scrolls, so its button may be at any height.
+  for i, again in in_each_window(tab, "Try this meadow again") {
+    expect again.x + again.width <= repeats[i].x and not begins[i].overlaps(repeats[i])
+  }
+}
+
+// These include the narrowest of each of the dock's layouts.
+const windows = [(360, 640), (641, 640), (667, 375), (896, 600), (1_280, 800)]
+
+fn in_each_window(tab: BrowserTab, target: Str) -> List<BoundingBox> {
+  windows.map(((width, height)) => {
+    tab.resize(width, height)
+    tab.bounding_box(target)
+  })
+}
+
 // Checks the dock in each window, and gives the places of the things that mustn't move.
-fn layouts(tab: BrowserTab) -> List<List<test_tabs.BoundingBox>> {
-  [(360, 640), (641, 640), (667, 375), (896, 600), (1_280, 800)].map(((width, height)) => {
+fn layouts(tab: BrowserTab) -> List<List<BoundingBox>> {
+  windows.map(((width, height)) => {
     tab.resize(width, height)
     expect not tab.overflows_horizontally(css("html, .dock, .dock button, .gauge p"))
     boxes = tab.bounding_boxes(css(".stage, .lookout, .dock button, .gauge"))
