@@ -79,7 +79,10 @@ night goes at its usual pace, and counts like any other.
 - It does nothing while the game is paused. It's dimmed, and does nothing, while the night waits for
   Continue and for the half second after.
 - Its place beside the main button is kept all through a race against your best, so the main button
-  doesn't move or change its size as Repeat comes and goes. A click on it leaves Space to the game.
+  doesn't move or change its size as Repeat comes and goes. In a window under 896 pixels wide, that
+  place is taken from the main button's width. A click on Repeat leaves Space to the game.
+- If Start again changes the rival to your best, the night waits as it does after a pause, since
+  Repeat appears under the second half of a double click.
 
 ## Coming back
 
@@ -95,7 +98,8 @@ brings it back, at the same moment of the night, at the same dawn, or on the end
   For the new day's meadow, open the page without `?meadow=`.
 - Two tabs on one meadow each play their own journey, and the last to save is kept. A tab saves as
   its night goes on and at each press, but not while it's left at a dawn or on the ending.
-- A kept journey is ignored if it or its rival is damaged, or couldn't have been played.
+- A kept journey is ignored if it or its rival is damaged, or couldn't have been played, as when it
+  has a Repeat that wasn't on offer.
 - If the browser can't save, the game plays on, but a reload then loses the journey. It doesn't go
   back to an earlier save. Stet's own notice says that the save failed, and lies over a phone's
   button until it's dismissed. The picture still takes a press.
@@ -121,8 +125,9 @@ these hold, and are only tested:
 
 - Proved: Once the cap is open, the stalk's drops and the spores add up to exactly 100. The stalk
   never gives water back, and neither number changes after opening. Until then it drinks a drop every
-  130 ms, and each adds 3 mm. Opening a rising mushroom always works, and a cap opens by itself only
-  when the water is gone. The roots paint a bead for each drop that's not yet in the stalk or shed.
+  130 ms, and each adds 3 mm. Opening a rising mushroom always works, and without a press or Repeat, a
+  cap opens only when the water is gone. The roots paint a bead for each drop that's not yet in the
+  stalk or shed.
 - Only tested: That spores leave from the stalk's height, the gauge, the stalk's painted height, and
   that a click, a touch or a key reaches the mushroom.
 
@@ -176,7 +181,8 @@ or repeats a spore.
   just the nights, stalks and times that it lists, as a journey that keeps all the rules above. Only
   one that's over comes back on the ending.
 - Only tested: That the page saves at each press, and in each frame before dawn, and that it reads
-  back the text that it saved. Continue, Start again, two tabs, and a browser that can't save.
+  back the text that it saved. Continue, Start again, two tabs, a browser that can't save, and that
+  a Repeat that has been used comes back.
 
 **A rival goes exactly as far as a player who made the same presses.** No link can claim more.
 
@@ -189,11 +195,22 @@ or repeats a spore.
 - Only tested: Reading and writing a link, which rival is chosen, and that the page keeps it with the
   journey. That its mushroom grows on your clock, and how that, the mark and the flags are drawn.
 
-**A rival changes nothing of the player's.** The rules of a journey are never given the rival.
+**A rival changes nothing of the player's.** The rules of a journey are never given the rival. Repeat
+takes only the mark from it.
 
 - Proved: Only the player's own score and drops are ever offered as a best.
 - Only tested: That the page's water, counts and distances are what they were before there were rivals,
   and that the pale mushroom is painted behind yours.
+
+**A repeated night is exactly the night that a well-timed press gives.**
+
+- Proved: There's a mark to repeat just when the rival is your best, it has a night tonight with fewer
+  than 100 drops, your cap is shut and your stalk has had no more than those. The mark is those drops.
+  However long a frame is, repeating moves the clock by just that much, and the cap is open just when
+  the mark's moment has come. It then has exactly the mark's drops and at least one spore, and the
+  journey is identical to that of a player who pressed by hand on that drop.
+- Only tested: That the page repeats at that mark, only when it's asked to, and for that night alone.
+  The button, its words and its place, the key, and that neither works in a pause or before Continue.
 
 **Every lead and margin is the difference between the two totals as they're shown.**
 
@@ -206,9 +223,10 @@ nothing about the drawing, the words or the controls is proved. The claims about
 rest on Stet's experimental model of a page. The physics is only tested: height and gusts both carry
 spores farther, and over twenty meadows, watching the wind beats each of seven fixed heights.
 
-Page tests run at four frames a second, nearly always in meadow 1 or 8. They read a canvas's text as it's
-sent to be painted, and check the ink of just one count, so they wouldn't notice if another were
-painted over. No test listens to the sound, or has the browser refuse to copy a challenge.
+Page tests run at four frames a second, nearly always in meadow 1 or 8. One runs each repeated night's
+last six drops at sixty as well. They read a canvas's text as it's sent to be painted, and check the
+ink of just one count, so they wouldn't notice if another were painted over. No test listens to the
+sound, or has the browser refuse to copy a challenge.
 
 ## The code
 
