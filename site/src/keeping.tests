@@ -175,7 +175,7 @@ test "a finished journey comes back at its last dawn, with no offer to start aga
   tab.click("Try this meadow again")
   tab.reload()
   expect tab.texts(css(".progress p, .dock button"))
-    == ["Night 1 of 7", "0.00 m", "Continue", "Start again"]
+    == ["Night 1 of 7", "0.00 m", "Continue", "Start again", "Repeat"]
 }
 
 test "on any screen, Start again takes no room from the picture, the gauges or the button's words" {
