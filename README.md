@@ -121,107 +121,113 @@ these hold, and are only tested:
 
 ## The rules, and how they're checked
 
+The proofs cover the game's rules, and not the page that plays them. Apart from the beads on the
+roots, nothing about the drawing, the words or the controls is proved, and no proof rules out a crash.
+The proofs about the beads and about what's offered as a best rest on Stet's experimental model of a
+page.
+
+Every time below is on the night's own clock, and it's only tested that this keeps up with a real
+one. It stops while the game is paused or hidden, and gains at most a quarter of a second in a frame.
+So under four frames a second, the whole night slows down.
+
 **Water spent on the stalk is never available for spores.**
 
 - Proved: Once the cap is open, the stalk's drops and the spores add up to exactly 100. The stalk
   never gives water back, and neither number changes after opening. Until then it drinks a drop every
   130 ms, and each adds 3 mm. Opening a rising mushroom always works, and without a press or Repeat, a
-  cap opens only when the water is gone. The roots paint a bead for each drop that's not yet in the
-  stalk or shed.
+  cap opens only when the water is gone. The roots have a bead for each drop that's yet to go into the
+  stalk or leave as a spore.
 - Only tested: That spores leave from the stalk's height, the gauge, the stalk's painted height, and
   that a click, a touch or a key reaches the mushroom.
 
 **Every spore is counted where it lands.**
 
-- Proved: At any moment, a night's landing places are those of just the spores that are down, once
-  each, and a landed spore lies at its place. Given such places, the count for each kind of ground and
-  for each patch is the number on it, no patch with a spore is left out or listed twice, and the
-  grounds' counts add up to all of them. A night isn't over until every spore is down. The journey's
-  places are all of its nights', which at dawn is one for each drop that no stalk had.
-- Only tested: That the page counts the right places and shows those counts. Tests read the counts
+- Proved: Each spore that's down is listed once, at the place where it lies, and no other spore is.
+  Counting such a list gives the right number for each kind of ground and for each patch, and no patch
+  with a spore is missed or listed twice. A night isn't over until every spore is down. At dawn, the
+  journey has one spore on the ground for each drop that didn't go into a stalk.
+- Only tested: That the page counts the right list and shows those counts. Tests read the counts
   painted in every frame of two nights' flights and in a seven-night panorama, as well as the dawn
-  report and the table. Also that every spore lands on some patch, where spores are drawn, and that
+  report and the logbook. Also that every spore lands on some patch, where spores are drawn, and that
   the panorama has room for them all.
 
 **The next mushroom grows from the farthest spore on suitable ground.**
 
 - Proved: Each mushroom after the first stands where one of its parent's spores landed, on damp soil,
   and none of them landed on damp soil farther on. A journey ends at the seventh dawn, or at the first
-  with no spore on damp soil, and at no other time. The score is the place of tonight's farthest spore
-  that's down on damp soil, or else of tonight's mushroom, on the seventh night too. It starts at 0 and
-  never falls, and no spore of any night is down on damp soil beyond it. Only the player's score is ever
-  offered as a best. No spore is counted upwind, since a landing place is clamped.
-- Only tested: That a spore drifts to its landing place without a jump. That a best is saved
-  only for a finished journey, for its own meadow, and only if it's longer. The flag, the figures that
-  show the score, and that a meadow has damp soil to find, which gets scarcer.
+  with no spore on damp soil, and at no other time. Your total is the distance to the farthest spore of
+  any night that has landed on damp soil, the seventh included. It starts at 0 and never falls. No spore
+  is counted upwind of its mushroom, since one that landed there would be counted at its foot.
+- Only tested: That a spore drifts to its landing place without a jump. That a best is saved only for
+  a finished journey, for its own meadow, and only if it's longer, which is judged in millimeters. The
+  flag, the figures that show the total, and that a meadow has damp soil to find, which gets scarcer.
 
 **The nights' distances, as shown, add up to the total that's shown.**
 
 A total is rounded to the nearest centimeter. A night's distance is the total after it less the total
 before it, and so is the one that's quoted for the night's best moment.
 
-- Proved: At any moment of any journey, the centimeters that are worked out for the nights add up to
-  those for the score.
+- Proved: At any moment of any journey, the nights' distances in centimeters add up to the total in
+  centimeters.
 - Only tested: That the dawn report, the flag, the logbook and the captions show those figures.
 
 **Gusts are visible before they arrive.**
 
-- Proved: A gust is in the list to be drawn for four whole seconds of the same night before it blows on
-  the mushroom, or anywhere downwind. The wind there is a plain breeze, except inside such a gust.
-- Only tested: That the list is drawn. Tests measure each gust on a phone's map in every frame of one
-  night and of a second one's growth, and find a night's first three in the grass and the sky. Also
+- Proved: Every gust is on the list of gusts to draw for four whole seconds before it reaches the
+  mushroom, even a night's first. From the mushroom onward, the wind is a plain breeze except inside
+  such a gust.
+- Only tested: That those gusts are drawn. Tests measure each one on a phone's map in every frame of
+  one night and of a second one's growth, and find a night's first three in the grass and the sky. Also
   the forecast, and that spores fly in that same wind. Only the map gives the full four seconds.
   The picture gives about two on a laptop, and less than one on an upright phone.
 
 **A reload changes nothing about a journey.** It never gives water back, takes back a press, or loses
-or repeats a spore.
+or repeats a spore. "Coming back" gives the exceptions: two tabs, a failed save and a killed browser.
 
-- Proved: Any journey that's written down and played back is exactly what it was, with every night's
-  time, stalk, gusts and spores. Whatever is found in storage either is refused, or comes back with
-  just the nights, stalks and times that it lists, as a journey that keeps all the rules above. Only
-  one that's over comes back on the ending.
-- Only tested: That the page saves at each press, and in each frame before dawn, and that it reads
-  back the text that it saved. Continue, Start again, two tabs, a browser that can't save, and that
-  a Repeat that has been used comes back.
+- Proved: A journey that's rebuilt from its presses and times is exactly what it was, with every gust
+  and spore. Any other presses and times either are refused, or give a journey that has just those and
+  keeps all the rules above. Only a finished journey can come back on the ending.
+- Only tested: Saving and loading those presses and times, so it isn't proved that what comes back is
+  your latest journey. That the page saves at each press, and in each frame before dawn. Continue,
+  Start again, two tabs, a browser that can't save, and that a Repeat that has been used comes back.
 
 **A rival goes exactly as far as a player who made the same presses.** No link can claim more.
 
-- Proved: A rival is a finished journey, which keeps all the rules above. A list of drops makes a rival
-  just when it's that of a finished journey in that meadow, and the rival then has those drops. The
-  wild parasol has 60 in every stalk. At each dawn, and at the end, a rival is exactly level with a
-  player whose stalks have been the same. Its total starts at 0, moves only at dawn, and stays at its
-  distance once its line has ended. Its mark is tonight's drops, and is given out at just the times
-  that are listed above. A rival that's written down comes back as the same kind, with the same drops.
-- Only tested: Reading and writing a link, which rival is chosen, and that the page keeps it with the
-  journey. That its mushroom grows on your clock, and how that, the mark and the flags are drawn.
+- Proved: A rival is a finished journey, which keeps all the rules above. The drops of any finished
+  journey in that meadow make a rival with those drops, and no other drops make one. The wild parasol
+  has 60 in every stalk. At each dawn, and at the end, a rival is exactly level with a player whose
+  stalks have been the same. Its total starts at 0, moves only at dawn, and stays at its distance in
+  the nights after its last. Its mark is tonight's drops, and is known at just the times that "The
+  rival" gives. A kept rival is rebuilt as the same kind, with the same drops.
+- Only tested: Its total at its seventh dawn, when your stalks have differed from its own. Reading and
+  writing a link, which rival is chosen, and that the page keeps it with the journey. That its mushroom
+  grows on your clock, and how that, the mark and the flags are drawn.
 
 **A rival changes nothing of the player's.** The rules of a journey are never given the rival. Repeat
 takes only the mark from it.
 
-- Proved: Only the player's own score and drops are ever offered as a best.
+- Proved: Only your own total and drops are ever offered as a best.
 - Only tested: That the page's water, counts and distances are what they were before there were rivals,
   and that the pale mushroom is painted behind yours.
 
 **A repeated night is exactly the night that a well-timed press gives.**
 
-- Proved: There's a mark to repeat just when the rival is your best, it has a night tonight with fewer
-  than 100 drops, your cap is shut and your stalk has had no more than those. The mark is those drops.
-  However long a frame is, repeating moves the clock by just that much, and the cap is open just when
-  the mark's moment has come. It then has exactly the mark's drops and at least one spore, and the
-  journey is identical to that of a player who pressed by hand on that drop.
+- Proved: The mark to repeat is your best's drops for tonight. There's one just when you're racing your
+  best, it opened at fewer than 100 drops tonight, your cap is shut, and your stalk hasn't passed the
+  mark. Repeating neither speeds nor slows the night's clock. The cap opens as the stalk reaches the
+  mark, even partway through a frame, with exactly those drops and at least one spore. The journey is
+  then identical to that of a player who pressed by hand on that drop.
 - Only tested: That the page repeats at that mark, only when it's asked to, and for that night alone.
   The button, its words and its place, the key, and that neither works in a pause or before Continue.
 
 **Every lead and margin is the difference between the two totals as they're shown.**
 
-- Proved: The lead that's worked out from two totals is the difference of their centimeters. It's level
+- Proved: The lead is the difference between the two totals, each rounded to the centimeter. It's level
   just when those are equal, and whoever went farther is never behind.
 - Only tested: That the dawn report and the ending give it the right totals, and put it into words.
 
-The proofs are about calls that return, and don't rule out a panic. Apart from the number of beads,
-nothing about the drawing, the words or the controls is proved. The claims about the best and the beads
-rest on Stet's experimental model of a page. The physics is only tested: height and gusts both carry
-spores farther, and over twenty meadows, watching the wind beats each of seven fixed heights.
+The physics is only tested: height and gusts both carry spores farther, and over twenty meadows,
+watching the wind beats each of seven fixed heights.
 
 Page tests run at four frames a second, nearly always in meadow 1 or 8. One runs each repeated night's
 last six drops at sixty as well. They read a canvas's text as it's sent to be painted, and check the
