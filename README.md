@@ -10,6 +10,7 @@ It's written in Stet, whose pages are experimental. It has only been tried in Ch
 
     stet run --watch    # serves the page, and prints its address
     stet test           # needs Node 22.15 or later, and Chromium
+    stet test --scripts # also runs test/, which drives the built site in Chromium
     stet prove
     stet release        # writes the site to site/dist
 
@@ -93,6 +94,9 @@ brings it back, at the same moment of the night, at the same dawn, or on the end
   second, and no press does anything meanwhile, even a key's.
 - An unfinished journey also offers Start again, until you go on. That records no best. Like Try this
   meadow again, it replaces the kept journey without asking.
+- Back and Forward give what a reload would, so they never put an older journey in place of the kept
+  one, or spend water before Continue. If none is kept, a page that still has its journey keeps it, and
+  waits for Continue too. Switching between tabs brings nothing back.
 - Another meadow leaves the journey kept, and brings back the other meadow's if there is one.
 - From Begin onward the address names the meadow, so a reload after midnight still finds the journey.
   For the new day's meadow, open the page without `?meadow=`.
@@ -189,7 +193,8 @@ or repeats a spore. "Coming back" gives the exceptions: two tabs, a failed save 
   keeps all the rules above. Only a finished journey can come back on the ending.
 - Only tested: Saving and loading those presses and times, so it isn't proved that what comes back is
   your latest journey. That the page saves at each press, and in each frame before dawn. Continue,
-  Start again, two tabs, a browser that can't save, and that a Repeat that has been used comes back.
+  Start again, Back and Forward, two tabs, a browser that can't save, and that a Repeat that has been
+  used comes back.
 
 **A rival goes exactly as far as a player who made the same presses.** No link can claim more.
 

@@ -32,7 +32,13 @@ view Page() {
     }
     on.pointerup={sound.wake()}
   >
-    if game.screen == :ending { <Ending key={@meadow_number}/> } else { <Play/> }
+    // After Back or Forward, the focus and the pictures start afresh, as they do after a reload.
+    if game.screen == :ending {
+      <Ending key={(@meadow_number, game.returns)}/>
+    } else {
+      <Play key={game.returns}/>
+    }
+
     if game.is_paused { <Help/> }
     <tooltips.Tooltips/>
     <Keeper key={@meadow_number} number={@meadow_number}/>

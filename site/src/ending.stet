@@ -22,7 +22,7 @@ action copy_challenge() {
 
 // A toast with a button goes when its action stops, so no link is left for another meadow's end.
 task withdraw_challenge {
-  restart on game.screen, game.journey.meadow.number
+  restart on game.screen, game.journey.meadow.number, game.returns
 
   copy_challenge.stop()
 }

@@ -1,4 +1,5 @@
 // The journey that's being played, and what the player can do to it.
+import browser
 import ./keeping
 import ./meadows
 import ./rules/journey { Journey }
@@ -22,7 +23,7 @@ pub table Notice | text: Str {
 pub var screen = Screen.cover
 pub var is_paused = false
 pub var journey = Journey(Meadow(meadows.requested()))
-pub var rival = meadows.challenger(@journey.meadow) else meadows.usual_rival(@journey.meadow)
+pub var rival = meadows.first_rival(@journey.meadow)
 
 // What the title screen has to say about the link that led to it.
 pub var notice: Notice? = none
@@ -32,6 +33,9 @@ pub var has_come_back = false
 
 // Whether the player has used Repeat tonight.
 var has_used_repeat = false
+
+// How often Back or Forward has returned to this page without loading it again.
+pub var returns = 0
 
 pub live stage = @journey.tonight.stage()
 pub live is_held = @has_come_back and @stage != :settled
@@ -45,6 +49,28 @@ pub live can_repeat = @screen == :meadow
   and not (@is_paused or @is_held or carry_on.running)
 
 task open_page {
+  arrive()
+  window.on_pageshow(event => if event.persisted { return_to_page() })
+}
+
+// The browser has held this page just as it was left, while other pages may have played on. So this
+// does what a reload would, except that a journey stays if none is kept.
+fn return_to_page() {
+  @returns += 1
+  @is_paused = false
+  resume.stop()
+  carry_on.stop()
+  if @screen == :cover {
+    @journey = Journey(Meadow(meadows.requested()))
+    @rival = meadows.first_rival(@journey.meadow)
+    arrive()
+  } else {
+    @has_come_back = true
+    bring_back()
+  }
+}
+
+fn arrive() {
   if @rival.kind != :challenger {
     if meadows.has_challenge() { @notice = :unreadable }
     return bring_back()
@@ -158,7 +184,7 @@ task follow_best {
 
 task record_distance {
   run while @journey.is_over()
-  restart on @journey.meadow.number
+  restart on @journey.meadow.number, @returns
 
   meadows.record(@journey.meadow.number, @journey.distance(), @journey.stalks())
 }

@@ -32,7 +32,7 @@ pub fn requested() -> MeadowNumber {
 pub fn has_challenge() -> Bool { router.query("rival") is not none }
 
 // Gives none unless the address names this meadow, and exactly one finished journey in it.
-pub fn challenger(meadow: Meadow) -> Rival? {
+fn challenger(meadow: Meadow) -> Rival? {
   if named() != meadow.number { return none }
   [text] = URLSearchParams(window.location.search).get_all("rival") else return none
   read_challenge(meadow, text)
@@ -52,6 +52,9 @@ pub fn link(journey: Journey) -> Text {
 }
 
 pub fn best(number: MeadowNumber) -> Int? { @bests.value.distances.get(number) }
+
+// Who the title screen offers to race.
+pub fn first_rival(meadow: Meadow) -> Rival { challenger(meadow) else usual_rival(meadow) }
 
 // Who to race when there's no challenger.
 pub fn usual_rival(meadow: Meadow) -> Rival { best_as_rival(meadow) else Rival.wild(meadow) }

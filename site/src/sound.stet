@@ -84,6 +84,7 @@ task follow_wind {
 task ring_for_cap {
   run while game.journey.tonight.is_open
 
+  if game.has_come_back { return }
   ring(-12)
   ring(-5)
 }
