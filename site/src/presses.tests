@@ -1,6 +1,6 @@
 // One click, tap or key does one thing at most, and a click that's called off does nothing.
-import test_tabs { BrowserTab, css, wait }
-import ./playing { come_back_to, grow_to, rising_after, wait_for_dawn }
+import test_tabs { BoundingBox, BrowserTab, css, role, wait }
+import ./playing { come_back_to, grow_to, open_game, rising_after, wait_for_dawn }
 import ./rules/journey { played }
 import ./rules/meadow { Meadow }
 
@@ -42,4 +42,72 @@ test "after a click on Try this meadow again is called off, no key loses the pan
   call_off(tab, "Try this meadow again", css("h1"))
   for key in ["space", "enter"] { tab.press(key) }
   expect tab.texts(css("h1")) == ["4.03 m in 2 nights"]
+}
+
+type Scene = title | held | night | help | failed_save | dawn | ending
+
+fn open_scene(scene: Scene) -> BrowserTab {
+  tab = match scene {
+    :title => open_game("/?meadow=8")
+    :dawn => come_back_to(played(Meadow(8), [16]))
+    :ending => come_back_to(played(Meadow(8), [16, 100]), is_on_ending: true)
+    else => come_back_to(rising_after([], 10), rival: :best([16, 100]))
+  }
+
+  tab.resize(1_000, 900)
+  if scene == :failed_save { tab.set_storage_full(true) }
+  if scene is :night | :failed_save { tab.click("Continue") }
+  if scene == :help { tab.press("p") }
+  wait(1s)
+  tab
+}
+
+fn top_layer(tab: BrowserTab) -> Text {
+  css(if tab.count(css("dialog")) == 0 { "html" } else { "dialog" })
+}
+
+// Everything that can be clicked. A click beside the help closes it.
+fn controls(tab: BrowserTab) -> List<BoundingBox> {
+  if tab.count(css("dialog")) == 0 { return tab.bounding_boxes(css("button")) }
+  tab.bounding_boxes(css("dialog button"))
+    + [BoundingBox { x: 0.0, y: 0.0, width: 9.0, height: 9.0 }]
+}
+
+// What the page shows and keeps, and which element would take a key.
+fn state(tab: BrowserTab) -> (List<Text>, List<Text>, List<Text?>) {
+  (
+    tab.texts(css("main")),
+    tab.texts(css(":focus")) + [tab.name_of(css(":focus"))],
+    ["journey-8", "muted"].map(key => tab.stored(:local, key)),
+  )
+}
+
+test "on every screen, a click on any control changes nothing until it's finished" {
+  set_time_limit(6m)
+  tab = open_scene(each(:title, :held, :night, :help, :failed_save, :dawn, :ending))
+
+  // The second time, the keyboard has moved the focus.
+  for _ in 1..=2 {
+    (before, layer) = (state(tab), top_layer(tab))
+    corner = tab.bounding_box(layer)
+    for box in controls(tab) {
+      tab.point_at(layer, box.x + box.width / 2.0 - corner.x, box.y + box.height / 2.0 - corner.y)
+      tab.pointer_down()
+      expect state(tab) == before
+      tab.point_at(layer, 40.0, 40.0)
+      tab.pointer_up()
+      expect state(tab) == before
+    }
+
+    if tab.count(css("button")) > 1 and layer == css("html") { tab.press("tab") }
+  }
+}
+
+test "a finished click still gives the keys to a button that doesn't hand them on" {
+  set_time_limit(120s)
+  tab = open_scene(:ending)
+  for button in ["Zoom in", "Copy a challenge", "Spores"] {
+    tab.click(role(:button, button))
+    expect tab.is_focused(role(:button, button)) and tab.count(css(":focus-visible")) == 0
+  }
 }

@@ -171,6 +171,24 @@ class Tab {
     await this.passTime(0)
   }
 
+  // A page test's finger never becomes a long press, as this one does.
+  async holdFinger(place, milliseconds) {
+    await this.send("Emulation.setTouchEmulationEnabled", { enabled: true })
+    await this.send("Emulation.setEmitTouchEventsForMouse", { enabled: true })
+    await this.run(() => {
+      window.hasLifted = false
+      addEventListener("touchend", () => window.hasLifted = true, { capture: true, once: true })
+    })
+
+    // Chromium never answers these while it's turning them into touches.
+    const finger = type => this.send("Input.dispatchMouseEvent", { type, ...place, button: "left" })
+    finger("mousePressed")
+    await sleep(milliseconds)
+    finger("mouseReleased")
+    await until("the finger to lift", () => this.run(() => window.hasLifted))
+    await this.passTime(0)
+  }
+
   // Presses a key, such as " " or "Enter".
   async press(key) {
     const [code, text] = { " ": [32, " "], Enter: [13, "\r"], Tab: [9], p: [80, "p"] }[key]
