@@ -33,6 +33,9 @@ Where the brief was silent, we decided that:
 - A press in a night's first second and a half, while the mushroom sprouts, does nothing.
 - After a pause, the night waits for just over half a second, and clicks and touches do nothing
   meanwhile. So a double click that closes the help doesn't open the cap.
+- One click, tap or key does one thing at most. A click that's called off, by sliding off its button,
+  changes nothing, not even what Space or Enter does next. Nor does a long press that gives no click.
+  A button that's reached by Tab shows its ring, and takes both keys.
 - The browser keeps your best finished distance in each meadow, and the journey that set it.
 
 ## The rival

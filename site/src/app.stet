@@ -8,6 +8,7 @@ import ./help { Help }
 import ./keeping { Keeper }
 import ./meadows
 import ./paint/lettering { CanvasLettering, Lettering }
+import ./pointer
 import ./rules/journey { Journey }
 import ./sound
 import ./stage { Stage }
@@ -31,6 +32,7 @@ view Page() {
       help.hear_key(event)
     }
     on.pointerup={sound.wake()}
+    on.mount={pointer.listen()}
   >
     // After Back or Forward, the focus and the pictures start afresh, as they do after a reload.
     if game.screen == :ending {

@@ -44,14 +44,12 @@ view MainButton() {
   </button>
 }
 
-// A pointer never gives this the focus, so Space stays with the game. The keyboard may, and it's
-// handed back once the button has been used.
+// Space works this button while it has the focus, so it hands the focus back once it's been used.
 view Repeat() {
   <button
     class="repeat"
     class.used={game.opening_at is not none}
     aria-disabled={not game.can_repeat}
-    on.mousedown={event.prevent_default()}
     on.keydown.space={event.stop_propagation()}
     on.click={
       Window.focus("main-button")

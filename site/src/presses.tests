@@ -66,8 +66,10 @@ fn top_layer(tab: BrowserTab) -> Text {
   css(if tab.count(css("dialog")) == 0 { "html" } else { "dialog" })
 }
 
-// Everything that can be clicked. A click beside the help closes it.
+// Everything that can be clicked. Stet's notice covers the dock, and a click beside the help closes
+// it.
 fn controls(tab: BrowserTab) -> List<BoundingBox> {
+  if tab.is_visible("Dismiss") { return [tab.bounding_box("Dismiss")] }
   if tab.count(css("dialog")) == 0 { return tab.bounding_boxes(css("button")) }
   tab.bounding_boxes(css("dialog button"))
     + [BoundingBox { x: 0.0, y: 0.0, width: 9.0, height: 9.0 }]

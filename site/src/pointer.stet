@@ -1,0 +1,29 @@
+// Keeps a click or a touch from doing more than the player meant. This listens to the whole document,
+// so it covers the buttons of Stet's own parts too.
+import browser
+
+pub fn listen() {
+  // The browser would give a button the focus, and so Space and Enter, as a press lands on it. Here
+  // that waits for the click, which may yet be called off.
+  document.on_mousedown(event => if is_on_control(event) { event.prevent_default() }, capture: true)
+  document.on_pointerdown(hear_landing, capture: true)
+  document.on_click(hear_click, capture: true)
+}
+
+// A press beside the help, which closes it, lands on the dialog itself.
+fn is_on_control(event: Event) -> Bool {
+  target = event.target_element else return false
+  target.matches("button, button *, dialog")
+}
+
+fn hear_landing(event: browser.PointerEvent) {
+  // A finger's long press moves the focus with no mousedown.
+  if event.pointer_type != "mouse" and is_on_control(event) { event.prevent_default() }
+}
+
+fn hear_click(event: browser.PointerEvent) {
+  is_from_key = event.detail == 0
+  if is_from_key { return }
+  button = event.target_element?.closest("button") else return
+  button.focus(focus_visible: false, prevent_scroll: true)
+}
