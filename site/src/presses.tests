@@ -113,3 +113,27 @@ test "a finished click still gives the keys to a button that doesn't hand them o
     expect tab.is_focused(role(:button, button)) and tab.count(css(":focus-visible")) == 0
   }
 }
+
+fn open_on_phone() -> BrowserTab {
+  tab = open_game("/?meadow=8", has_touch: true)
+  tab.resize(360, 640)
+  tab.store(:local, "bests", `{"distances":[[8,23206]],"stalks":[[8,[16,76,16,52,76,28,58]]]}`)
+  tab
+}
+
+fn touch(tab: BrowserTab, x: F64, y: F64, held_for: Duration = 0s) {
+  tab.finger_down(css("html"), x, y)
+  wait(held_for)
+  tab.finger_up()
+}
+
+test "a tap on the title screen's picture doesn't press the button that appears under it" {
+  set_time_limit(120s)
+  (tab, (x, y)) = (open_on_phone(), each((284.0, 30.0), (328.0, 30.0), (315.0, 600.0)))
+  touch(tab, x, y)
+  expect tab.texts(css(".dock button")) == ["Sprouting…", "Repeat"]
+  expect tab.is_visible("Mute") and tab.count(css("dialog")) == 0
+  wait(1s)
+  touch(tab, 315.0, 600.0)
+  expect tab.is_visible("Opening at 16")
+}
