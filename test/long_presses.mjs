@@ -14,3 +14,18 @@ test("a long press on a button leaves Space to the game", suite => inChromium(as
     })
   }
 }))
+
+test("a press of any length on the title screen's picture only begins", suite => inChromium(async tab => {
+  await comeBackTo(tab, rising([], 0))
+  const place = await tab.find("Mute")
+  for (const milliseconds of [50, 700, 2_000]) {
+    await suite.test(`${milliseconds} ms`, async () => {
+      await comeBackTo(tab, null)
+      await tab.holdFinger(place, milliseconds)
+      await tab.growTo(2)
+      await tab.press(" ")
+      await tab.expect(".dock button", ["Drifting…"])
+      await tab.find("Mute")
+    })
+  }
+}))

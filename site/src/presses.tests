@@ -1,6 +1,6 @@
 // One click, tap or key does one thing at most, and a click that's called off does nothing.
 import test_tabs { BoundingBox, BrowserTab, css, role, wait }
-import ./playing { come_back_to, grow_to, open_game, rising_after, wait_for_dawn }
+import ./playing { come_back_to, grow_to, keep, open_game, rising_after, wait_for_dawn }
 import ./rules/journey { played }
 import ./rules/meadow { Meadow }
 
@@ -136,4 +136,31 @@ test "a tap on the title screen's picture doesn't press the button that appears 
   wait(1s)
   touch(tab, 315.0, 600.0)
   expect tab.is_visible("Opening at 16")
+}
+
+// A press on the picture leads from the title screen to a night, or from the last dawn to the
+// ending.
+fn open_before(tab: BrowserTab, is_last_dawn: Bool) {
+  tab.store(:local, "journey-8", none)
+  if is_last_dawn { keep(tab, played(Meadow(8), [16, 100])) }
+  tab.reload()
+}
+
+test "wherever a button is about to appear, a touch on the picture does just what Space does" {
+  set_time_limit(6m)
+  (tab, is_last_dawn, held_for) = (open_on_phone(), each(false, true), each(0s, 1s))
+  tab.resize(1_000, 900)
+  open_before(tab, is_last_dawn)
+  picture = tab.bounding_box(css(".stage"))
+  tab.press("space")
+  wait(1s)
+  expected = (tab.screen(), tab.name_of(css(":focus")))
+  buttons = tab.bounding_boxes(css("button")).filter(box => box.y + box.height < picture.height)
+  expect buttons.size >= 4
+  for box in buttons {
+    open_before(tab, is_last_dawn)
+    touch(tab, box.x + box.width / 2.0, box.y + box.height / 2.0, held_for: held_for)
+    wait(1s - held_for)
+    expect (tab.screen(), tab.name_of(css(":focus"))) == expected and tab.downloads().is_empty()
+  }
 }
