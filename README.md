@@ -36,6 +36,8 @@ Where the brief was silent, we decided that:
 - One click, tap or key does one thing at most. A click that's called off, by sliding off its button,
   changes nothing, not even what Space or Enter does next. Nor does a long press that gives no click.
   A button that's reached by Tab shows its ring, and takes both keys.
+- The picture takes a press as it lands. However long the finger then stays down, it presses no button
+  that appears under it.
 - The browser keeps your best finished distance in each meadow, and the journey that set it.
 
 ## The rival

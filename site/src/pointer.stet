@@ -2,6 +2,16 @@
 // so it covers the buttons of Stet's own parts too.
 import browser
 
+// Whether the latest press has already done its one thing.
+var is_spent = false
+
+// This is for a handler that acts as a press lands. The browser aims the rest of a touch at whatever
+// is under the finger by then, which may be a button that has only just appeared.
+pub fn spend(event: PointerEvent) {
+  @is_spent = true
+  if event.touch or event.pen { event.prevent_default() }
+}
+
 pub fn listen() {
   // The browser would give a button the focus, and so Space and Enter, as a press lands on it. Here
   // that waits for the click, which may yet be called off.
@@ -17,6 +27,8 @@ fn is_on_control(event: Event) -> Bool {
 }
 
 fn hear_landing(event: browser.PointerEvent) {
+  @is_spent = false
+
   // A finger's long press moves the focus with no mousedown.
   if event.pointer_type != "mouse" and is_on_control(event) { event.prevent_default() }
 }
@@ -24,6 +36,7 @@ fn hear_landing(event: browser.PointerEvent) {
 fn hear_click(event: browser.PointerEvent) {
   is_from_key = event.detail == 0
   if is_from_key { return }
+  if replace(edit @is_spent, false) { return event.stop_propagation() }
   button = event.target_element?.closest("button") else return
   button.focus(focus_visible: false, prevent_scroll: true)
 }

@@ -4,6 +4,7 @@ import page
 import ./game
 import ./paint/brush { Pen }
 import ./paint/framing { frame, glide }
+import ./pointer
 import ./rules/curves { mix }
 import ./paint/poster { paint_poster, poster_journey }
 import ./paint/scene { paint_scene }
@@ -13,7 +14,11 @@ pub view Stage() {
     class="stage"
     role="img"
     aria-label="The meadow"
-    on.pointerdown={if event.button == 0 { game.press_picture() }}
+    on.pointerdown={
+      if event.button != 0 { return }
+      pointer.spend(event)
+      game.press_picture()
+    }
     on.mount={await animate(element)}
   ></canvas>
 }
