@@ -117,9 +117,7 @@ test "a new challenger warns that it replaces the kept journey, and loses nothin
   set_time_limit(120s)
   tab = come_back_to(played(Meadow(8), [16, 40]))
   tab.visit("/?meadow=8&rival=22-100")
-  tab.point_at(css(".stage"), 700.0, 500.0)
-  tab.pointer_down()
-  tab.pointer_up()
+  press_picture(tab)
   wait(2s)
   expect introduction(tab) == ["Your rival: The challenger, 4.03 m", warning]
   tab.visit("/?meadow=8")
@@ -167,4 +165,31 @@ test "in a small window, the title screen has room for the rival, the warning an
     (title, button) = (tab.bounding_box(css("h1")), tab.bounding_box("Begin"))
     expect title.y >= 0.0 and button.y + button.height <= F64(height)
   }
+}
+
+fn press_picture(tab: BrowserTab) {
+  tab.point_at(css(".stage"), 700.0, 500.0)
+  tab.pointer_down()
+  tab.pointer_up()
+}
+
+test "a title screen that was left open warns of a journey that another tab has kept since" {
+  set_time_limit(6m)
+  (link, rival) = each(
+    ("&rival=16-100", "The challenger"),
+    ("", "The wild parasol"),
+    ("&rival=16-76", "The wild parasol"),
+  )
+  (first, second) = (open_game("/?meadow=8{link}"), open_game("/?meadow=8"))
+  first.hide()
+  second.click("Begin")
+  play_night(second, 16)
+  first.show()
+  press_picture(first)
+  expect first.texts(css(".notice")) == [warning]
+  second.reload()
+  expect standings(second) == ["4.03 m", "The wild parasol 1.36 m", "2.67 m ahead"]
+  first.click("Begin")
+  expect first.texts(css(".progress p, header .rival"))
+    == ["Night 1 of 7", "0.00 m", "{rival} 0.00 m"]
 }
