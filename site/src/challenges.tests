@@ -1,10 +1,11 @@
 // Links that bring a challenger, all in meadow 8.
+import json
 import test_tabs { BrowserTab, css, wait }
 import ./playing {
   come_back_to, grow_to, keep, logged, open_game, play_night, standings, wait_for_dawn,
 }
-import ./rules/journey { played }
-import ./rules/kept { KeptRival }
+import ./rules/journey { Journey, played }
+import ./rules/kept { KeptJourney, KeptRival }
 import ./rules/meadow { Meadow }
 
 with test_tabs
@@ -192,4 +193,46 @@ test "a title screen that was left open warns of a journey that another tab has 
   first.click("Begin")
   expect first.texts(css(".progress p, header .rival"))
     == ["Night 1 of 7", "0.00 m", "{rival} 0.00 m"]
+}
+
+// Each of these is something that another tab may leave, and whether it's a journey in meadow 8.
+fn things_to_keep() -> List<(Text?, Bool)> {
+  kept = [
+    KeptJourney.of(Journey(Meadow(8)), false, :wild),
+    KeptJourney.of(played(Meadow(8), [16]), false, :challenger([16, 100])),
+    KeptJourney.of(played(Meadow(8), [16, 100]), true, :best([22, 100])),
+    KeptJourney.of(played(Meadow(8), [16]), true, :wild),
+  ].map(journey => some(json.encode(journey)))
+
+  [
+    (kept[0], true),
+    (none, false),
+    (kept[1], true),
+    (kept[3], false),
+    (kept[2], true),
+    ("nonsense", false),
+  ]
+}
+
+test "the title screen warns, and its picture is dead, just when Begin would replace a journey" {
+  set_time_limit(6m)
+  (link, usual_notices): (Text, List<Text>) =
+    each(("", []), ("&rival=16-100", []), ("&rival=16-76", ["That challenge couldn't be read."]))
+  is_heard = each(true, false)
+  tab = open_game("/?meadow=8{link}")
+  keep(tab, played(Meadow(80), [16]))
+  for (text, is_journey) in things_to_keep() {
+    tab.store(:local, "journey-8", text, is_heard: is_heard)
+    if is_heard {
+      expect tab.texts(css(".notice")) == if is_journey { [warning] } else { usual_notices }
+    }
+
+    if is_journey {
+      press_picture(tab)
+      expect tab.texts(css(".notice")) == [warning] and tab.stored(:local, "journey-8") == text
+    }
+  }
+
+  press_picture(tab)
+  expect tab.is_visible("Sprouting…")
 }
