@@ -62,9 +62,8 @@ journey, and totals that show the same are level.
   races the wild parasol.
 - Start again and Try this meadow again keep a challenger unless that journey finished ahead of it,
   and otherwise choose afresh. Another meadow takes no challenger along.
-- A link whose challenger isn't the kept journey's rival opens on the title screen, with a warning.
-  Nothing is lost until Begin, and a press on the picture doesn't begin there. A challenger isn't the
-  same rival as your best or the wild parasol, even if it has the same drops.
+- A link whose challenger isn't the kept journey's rival opens on the title screen. A challenger isn't
+  the same rival as your best or the wild parasol, even if it has the same drops.
 - A link with two `rival=` parts can't be read. Begin takes `rival=` out of the address.
 - A journey of 0.00 m sets no best, and one that only equals a best doesn't replace it.
 - The picture keeps the rival's earlier mushrooms, as it keeps yours. The map has only tonight's.
@@ -105,6 +104,9 @@ brings it back, at the same moment of the night, at the same dawn, or on the end
 - Another meadow leaves the journey kept, and brings back the other meadow's if there is one.
 - From Begin onward the address names the meadow, so a reload after midnight still finds the journey.
   For the new day's meadow, open the page without `?meadow=`.
+- Whenever Begin would replace a kept journey, even one that another tab has kept since, the title
+  screen says so in place of any other notice. A press on its picture then doesn't begin, and nothing
+  is lost until Begin, by the button or by Space.
 - Two tabs on one meadow each play their own journey, and the last to save is kept. A tab saves as
   its night goes on and at each press, but not while it's left at a dawn or on the ending.
 - A kept journey is ignored if it or its rival is damaged, or couldn't have been played, as when it

@@ -223,6 +223,7 @@ test "the title screen warns, and its picture is dead, just when Begin would rep
   keep(tab, played(Meadow(80), [16]))
   for (text, is_journey) in things_to_keep() {
     tab.store(:local, "journey-8", text, is_heard: is_heard)
+    wait(250ms)
     if is_heard {
       expect tab.texts(css(".notice")) == if is_journey { [warning] } else { usual_notices }
     }

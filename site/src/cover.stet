@@ -1,10 +1,26 @@
 // The words on the title screen.
+import storage
 import ./game
+import ./keeping
 import ./sentence { Sentence }
 import ./top_bar { MeadowName }
 import ./words
 
 pub view Cover() {
+  var has_news = true
+  live other_tabs =
+    storage.watch(keeping.key_for(game.journey.meadow.number), on.outside_change: @has_news = true)
+
+  // Another tab saves in every frame, and it takes most of a frame to check a long journey.
+  task follow_kept {
+    loop {
+      await until @has_news
+      @has_news = false
+      game.look_for_kept()
+      await sleep(250ms)
+    }
+  }
+
   <div class="cover">
     <h1>"When to Open the Parasol"</h1>
     <p>

@@ -25,8 +25,8 @@ pub var is_paused = false
 pub var journey = Journey(Meadow(meadows.requested()))
 pub var rival = meadows.first_rival(@journey.meadow)
 
-// What the title screen has to say about the link that led to it.
-pub var notice: Notice? = none
+// Whether Begin would replace a kept journey.
+var would_replace = false
 
 // Whether this is a kept journey that the player has yet to go on with.
 pub var has_come_back = false
@@ -36,6 +36,15 @@ var has_used_repeat = false
 
 // How often Back or Forward has returned to this page without loading it again.
 pub var returns = 0
+
+// What the title screen has to say.
+pub live notice: Notice? = if @would_replace {
+  :replacing
+} else if meadows.has_challenge() and @rival.kind != :challenger {
+  :unreadable
+} else {
+  none
+}
 
 pub live stage = @journey.tonight.stage()
 pub live is_held = @has_come_back and @stage != :settled
@@ -71,14 +80,12 @@ fn return_to_page() {
 }
 
 fn arrive() {
-  if @rival.kind != :challenger {
-    if meadows.has_challenge() { @notice = :unreadable }
-    return bring_back()
-  }
-
+  if @rival.kind != :challenger { return bring_back() }
   kept_rival = keeping.find(@journey.meadow)?.rival else return
-  if KeptRival.of(kept_rival) == KeptRival.of(@rival) { bring_back() } else { @notice = :replacing }
+  if KeptRival.of(kept_rival) == KeptRival.of(@rival) { bring_back() }
 }
+
+pub fn look_for_kept() { @would_replace = keeping.find(@journey.meadow) is not none }
 
 fn bring_back() {
   kept = keeping.find(@journey.meadow) else return
@@ -112,9 +119,15 @@ pub fn use_repeat() {
   if @can_repeat { @has_used_repeat = true }
 }
 
-// A stray touch on the title screen's picture mustn't cost a kept journey.
+// A stray touch on the title screen's picture mustn't cost a kept journey, even one that this tab
+// has yet to hear of.
 pub fn press_picture() {
-  if @screen != :cover or @notice != :replacing { press() }
+  if @screen == :cover {
+    look_for_kept()
+    if @would_replace { return }
+  }
+
+  press()
 }
 
 // This runs until a double press would be over. The night waits for it, so no moment is lost.

@@ -9,7 +9,7 @@ import ./rules/repeat { repeat_mark }
 import ./rules/rival { Rival }
 
 // Each meadow has its own key, so tabs in different meadows never write over each other.
-fn key_for(number: MeadowNumber) -> Text { "journey-{number}" }
+pub fn key_for(number: MeadowNumber) -> Text { "journey-{number}" }
 
 pub data Found { journey: Journey, rival: Rival, is_on_ending: Bool, is_repeating: Bool }
 

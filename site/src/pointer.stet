@@ -1,12 +1,12 @@
-// Keeps a click or a touch from doing more than the player meant. This listens to the whole document,
-// so it covers the buttons of Stet's own parts too.
+// Keeps a click or a touch from doing more than the player meant. This listens to the whole
+// document, so it covers the buttons of Stet's own parts too.
 import browser
 
 // Whether the latest press has already done its one thing.
 var is_spent = false
 
-// This is for a handler that acts as a press lands. The browser aims the rest of a touch at whatever
-// is under the finger by then, which may be a button that has only just appeared.
+// This is for a handler that acts as a press lands. The browser aims the rest of a touch at
+// whatever is under the finger by then, which may be a button that has only just appeared.
 pub fn spend(event: PointerEvent) {
   @is_spent = true
   if event.touch or event.pen { event.prevent_default() }
