@@ -1,13 +1,26 @@
 // Reads the panorama back, from the page and from the file that's saved.
+import assert from "node:assert/strict"
 import { mkdtemp, readdir, readFile } from "node:fs/promises"
 import { join } from "node:path"
-import { until } from "./chromium.mjs"
+import { outlastDoubleClick, until } from "./chromium.mjs"
+import { comeBackTo, onEnding } from "./kept.mjs"
 
 // These put canvases on a GPU that's drawn in software, so that resetting it loses them.
 export const onGpu = [
   "--enable-gpu", "--use-angle=swiftshader", "--enable-unsafe-swiftshader", "--ignore-gpu-blocklist",
   "--enable-gpu-rasterization",
 ]
+
+// Gives the panorama as it's first shown.
+export async function openEnding(tab) {
+  await comeBackTo(tab, onEnding([16, 40, 100], { rival: { challenger: [16, 100] } }))
+  await tab.expect(".verdict", ["You won by 0.76 m"])
+  await outlastDoubleClick()
+  const shown = await measure(tab)
+  assert.deepEqual(shown.size, [6_870, 920])
+  assert.ok(shown.cells.every((level, i) => i % 4 < 3 || level > 200), "the panorama is opaque")
+  return shown
+}
 
 // Returns once the panorama has been lost, which is some time before the browser restores it.
 export async function resetGraphics(tab) {
@@ -46,6 +59,6 @@ export async function save(tab) {
     const name = (await readdir(downloadPath)).find(each => each.endsWith(".png"))
     if (name) return { picture: await measure(tab, await readFile(join(downloadPath, name))) }
     const [message] = await tab.texts(".toast")
-    return message && { message }
+    return message && { message: message.replace(/×$/, "") }
   })
 }
