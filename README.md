@@ -38,6 +38,8 @@ Where the brief was silent, we decided that:
   A button that's reached by Tab shows its ring, and takes both keys.
 - The picture takes a press as it lands. However long the finger then stays down, it presses no button
   that appears under it.
+- If the browser resets its graphics, the panorama shows again by itself. Save the panorama paints a
+  fresh copy, and if that comes out empty, it says so and writes no file.
 - The browser keeps your best finished distance in each meadow, and the journey that set it.
 
 ## The rival
@@ -240,6 +242,17 @@ takes only the mark from it.
 
 The physics is only tested: height and gusts both carry spores farther, and over twenty meadows,
 watching the wind beats each of seven fixed heights.
+
+These are only tested too:
+
+- **One press does one thing at most.** Tests call off a click on each control of each screen, and
+  touch the picture where buttons are about to appear.
+- **The title screen warns just when Begin would replace a journey.**
+- **A saved panorama is never empty.** Every save also checks a pixel of the sky.
+
+The scripts in test/ drive the built site in a whole Chromium, for its back/forward cache, long presses
+and graphics resets. Their finger is emulated, their GPU is drawn in software, and they move the
+frames' clock themselves.
 
 Page tests run at four frames a second, nearly always in meadow 1 or 8. One runs each repeated night's
 last six drops at sixty as well. They read a canvas's text as it's sent to be painted, and check the

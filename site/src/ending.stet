@@ -53,7 +53,7 @@ pub view Ending() {
       </button>
       <button
         aria-busy={panorama_view.save_panorama.running}
-        on.click={panorama_view.save_panorama(@meadow_number)}
+        on.click={panorama_view.save_panorama(game.journey, game.rival)}
       >
         <Icon name={icons.download}/>"Save the panorama"
       </button>

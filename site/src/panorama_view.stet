@@ -2,6 +2,7 @@
 import browser
 import extra/zoomable { Zoom, Zoomable }
 import widgets/toasts
+import ./paint/brush { Pen }
 import ./paint/panorama { paint_panorama, panorama_camera }
 import ./rules/curves { mix, ramp }
 import ./rules/journey { Journey }
@@ -65,7 +66,7 @@ pub view Panorama(journey: Journey, rival: Rival) {
         id="panorama"
         role="img"
         aria-label="Each night's mushroom, and the flight of the spore that followed it"
-        on.mount={paint(element, journey, rival)}
+        on.mount={await keep_painted(element, journey, rival)}
       ></canvas>
     </Zoomable>
   </div>
@@ -93,25 +94,45 @@ fn without_gap(middle: F64, shown: F64) -> F64 {
   middle.clamp(edge, 1.0 - edge)
 }
 
-fn paint(canvas: HTMLCanvasElement, journey: Journey, rival: Rival) {
+// A canvas comes back blank when the browser resets its graphics.
+fn keep_painted(canvas: HTMLCanvasElement, journey: Journey, rival: Rival) {
+  loop {
+    if canvas.get_context("2d") is some(pen) { paint(pen, journey, rival) }
+    _ = await canvas.next_contextrestored()
+  }
+}
+
+fn paint(pen: Pen, journey: Journey, rival: Rival) {
   camera = panorama_camera(journey, rival)
 
   // A canvas has a whole number of rows. Losing part of one would change a long picture's shape.
   rows = (camera.height * min(2.0, widest_canvas / camera.width)).floor()
   density = rows / camera.height
-  canvas.width = camera.width * density
-  canvas.height = rows
-  pen = canvas.get_context("2d") else return
+  pen.canvas.width = camera.width * density
+  pen.canvas.height = rows
   pen.scale(density, density)
   paint_panorama(pen, camera, journey, rival)
 }
 
-pub action save_panorama(meadow_number: Int) {
+// The page's canvas may be blank just now, so this paints one of its own. Saying that it will be
+// read keeps it off the GPU, and so out of a reset's way.
+fn make_png(journey: Journey, rival: Rival) -> Blob? {
+  canvas = document.create_element("canvas")
+  pen = try canvas.get_context("2d", will_read_frequently: true)
+  paint(pen, journey, rival)
+
+  // A canvas that can't be painted fails silently, and leaves even the sky transparent.
+  opacity = pen.get_image_data(0, 0, 1, 1).data.list()[3]
+  if opacity == 0 { return none }
+  await canvas.blob("image/png")
+}
+
+pub action save_panorama(journey: Journey, rival: Rival) {
   skip if running
 
-  canvas = document.element("canvas#panorama")
-  picture = (await canvas.blob("image/png"))
+  name = "parasol-meadow-{journey.meadow.number}.png"
+  picture = (await make_png(journey, rival))
     else return toasts.show("This browser couldn’t make the picture.", kind: :error)
 
-  Files.download(File([picture], "parasol-meadow-{meadow_number}.png", type: "image/png"))
+  Files.download(File([picture], name, type: "image/png"))
 }
