@@ -257,7 +257,7 @@ frames' clock themselves.
 Page tests run at four frames a second, nearly always in meadow 1 or 8. One runs each repeated night's
 last six drops at sixty as well. They read a canvas's text as it's sent to be painted, and check the
 ink of just one count, so they wouldn't notice if another were painted over. No test listens to the
-sound, or has the browser refuse to copy a challenge.
+sound.
 
 ## The code
 

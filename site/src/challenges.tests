@@ -22,6 +22,11 @@ fn end_journey(tab: BrowserTab) {
   wait(1s)
 }
 
+test "the README's link names its challenger" {
+  tab = open_game("/?meadow=8&rival=16-40-100")
+  expect introduction(tab) == ["Your rival: The challenger, 4.79 m"]
+}
+
 test "a challenger shows its drops only as it opens, and comes back by a reload or by its link" {
   set_time_limit(6m)
   link = "/?meadow=8&rival=16-76-16-52-76-28-58"

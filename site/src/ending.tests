@@ -1,7 +1,9 @@
 import test_tabs { BrowserTab, css, wait }
 import ./paint/lettering { FakeLettering, Lettering, Writing, check_counts, counts_in, tally }
 import ./paint/panorama { panorama_camera }
-import ./playing { begin, finish_short_journey, play_night, wait_for_dawn }
+import ./playing {
+  begin, come_back_to, finish_short_journey, logged, open_game, play_night, wait_for_dawn,
+}
 import ./rules/journey { played }
 import ./rules/meadow { Meadow }
 import ./rules/night { Drops }
@@ -40,6 +42,24 @@ fn check_panorama_text(writings: [Writing]) {
   expect flags.size == 1 and F64(flags[0].x).is_near((14_690.0 + 700.0) * 0.52, 4.0)
 }
 
+// Gives the name, width and height of the one file that Save the panorama writes.
+fn save_picture(tab: BrowserTab) -> (Text, Int, Int) {
+  tab.click("Save the panorama")
+
+  // The browser encodes the picture in real time, which the test's clock doesn't wait for.
+  for _ in 0..5_000 {
+    if not tab.downloads().is_empty() { break }
+    wait(250ms)
+  }
+
+  expect tab.downloads().size == 1
+  picture = tab.downloads()[0]
+  expect picture.body[1..4] == "PNG".bytes
+
+  // A PNG's header gives its width and then its height.
+  (picture.name, Int(picture.body.be32(16) else 0), Int(picture.body.be32(20) else 0))
+}
+
 test "seven nights end in a panorama" with Lettering = FakeLettering() {
   set_time_limit(10m)
   tab = begin()
@@ -76,20 +96,23 @@ test "seven nights end in a panorama" with Lettering = FakeLettering() {
   expect stalks_among(tab, [0, 600, 1_247, 2_640, 4_000, 5_956, 9_395, 10_091, 14_036, 15_500])
     == [0, 1_247, 2_640, 5_956, 9_395, 10_091, 14_036]
 
-  tab.click("Save the panorama")
+  (name, width, height) = save_picture(tab)
+  expect name == "parasol-meadow-1.png" and width > 15 * height
+}
 
-  // The browser encodes the picture in real time, which the test's clock doesn't wait for.
-  for _ in 0..5_000 {
-    if not tab.downloads().is_empty() { break }
-    wait(250ms)
-  }
-
-  expect tab.downloads().size == 1
-  picture = tab.downloads()[0]
-  expect picture.name == "parasol-meadow-1.png" and picture.body[1..4] == "PNG".bytes
-
-  // A PNG's header gives its width and then its height.
-  expect (picture.body.be32(16) else 0) > 15 * (picture.body.be32(20) else 0)
+test "the longest journey that's known has its figures, and is saved whole" {
+  set_time_limit(4m)
+  tab = come_back_to(played(Meadow(375), [62, 89, 62, 89, 62, 63, 15]))
+  tab.click("See the journey")
+  wait(1s)
+  expect tab.texts(css("hgroup > *")) == [
+    "35.42 m in 7 nights",
+    "You won by 24.09 m",
+    "Your rival: The wild parasol, 11.33 m",
+    "The line lives on. Of 258 spores, 35 found damp soil.",
+  ]
+  expect logged(tab, 8) == ["5.16 m", "5.34 m", "4.78 m", "6.12 m", "4.85 m", "5.86 m", "3.31 m"]
+  expect save_picture(tab) == ("parasol-meadow-375.png", 15_980, 385)
 }
 
 test "the panorama travels until it's touched, and the meadow can then be tried again" {
@@ -126,6 +149,20 @@ fn end_at_once(tab: BrowserTab) {
   wait_for_dawn(tab)
   tab.click("See the journey")
   wait(1s)
+}
+
+test "a journey with no press sets no best, so the next try races the wild parasol" {
+  set_time_limit(120s)
+  tab = open_game("/?meadow=8")
+  tab.click("Begin")
+  end_at_once(tab)
+  expect tab.texts(css("h1, .verdict, hgroup > :last-child, .best")) == [
+    "0.00 m in 1 night",
+    "You lost by 13.16 m",
+    "The line ended where it began, without a single spore.",
+  ]
+  tab.click("Try this meadow again")
+  expect tab.texts(css("header .rival, .dock button")) == ["The wild parasol 0.00 m", "Sprouting…"]
 }
 
 test "on a phone, the button works in a journey that's begun just after copying a challenge" {

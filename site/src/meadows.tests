@@ -6,6 +6,7 @@ import ./playing {
 }
 import ./rules/journey { played }
 import ./rules/meadow { Meadow }
+import ./rules/night { Drops }
 
 with test_tabs
 
@@ -157,4 +158,22 @@ test "the title screen follows another tab's best, unless its stalks don't go th
     tab.store(:local, "bests", "\{\"distances\":[[8,{distance}]],\"stalks\":[[8,[{stalks}]]]}")
     expect tab.texts(css(".rival")) == ["Your rival: {rival}"]
   }
+}
+
+// Opening at 16 goes 4,034 mm, and opening at 22 goes 4,026.
+test "a dead heat replaces the best just when it's longer in millimeters" {
+  set_time_limit(4m)
+  (best, drops): (Drops, Drops) = each((22, 16), (16, 22))
+  tab = come_back_to(played(Meadow(8), [best, 100]), is_on_ending: true)
+  wait(1s)
+  tab.click("Try this meadow again")
+  expect tab.texts(css(".mark")) == ["{best}"]
+  play_night(tab, drops)
+  tab.click("Next night")
+  wait_for_dawn(tab)
+  tab.click("See the journey")
+  wait(1s)
+  expect tab.texts(css(".verdict")) == ["A dead heat"]
+  tab.click("Try this meadow again")
+  expect tab.texts(css(".mark")) == ["16"]
 }

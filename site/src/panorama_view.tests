@@ -93,3 +93,15 @@ test "the tour goes from the start to the player's flag within 20 seconds, and s
     expect is_in_view(tab, journey.distance())
   }
 }
+
+test "with reduced motion, the panorama shows its left end and stays there" {
+  set_time_limit(120s)
+  tab = come_back_to(played(Meadow(8), [16, 76, 16, 52, 76, 28, 58]), is_on_ending: true)
+  tab.set_reduced_motion(true)
+  tab.reload()
+  wait(250ms)
+  (frame, picture) = (tab.bounding_box(css(".panorama")), tab.bounding_box(css("#panorama")))
+  expect picture.x.is_near(frame.x, 1.0) and picture.width > 2.0 * frame.width
+  wait(20s)
+  expect tab.bounding_box(css("#panorama")) == picture
+}
