@@ -20,7 +20,6 @@ html, body, main { background: var(--earth); color: var(--cream) }
 .play { display: grid; grid-template: minmax(0, 1fr) auto / minmax(0, 1fr); height: 100dvh; user-select: none }
 .window { position: relative; overflow: hidden }
 .stage { position: absolute; width: 100%; height: 100%; cursor: pointer; touch-action: manipulation }
-.shield { position: fixed; inset: 0; touch-action: manipulation }
 
 /* A press on the words goes through to the picture under them. */
 .overlay {

@@ -13,6 +13,7 @@ import ./rules/journey { Journey }
 import ./sound
 import ./stage { Stage }
 import ./top_bar { TopBar }
+import ./waits { Shield }
 import ./words
 
 // What's offered as a best is always the player's own score and stalks, and never a rival's.
@@ -56,11 +57,7 @@ view Play() {
       </div>
     </div>
     if game.screen == :meadow { <Dock/> }
-
-    // This takes the second half of a double click that led here, and doesn't take focus.
-    if game.resume.running {
-      <div class="shield" on.mousedown={event.prevent_default()}></div>
-    }
+    <Shield/>
   </div>
 }
 

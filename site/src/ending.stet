@@ -5,6 +5,7 @@ import ./game
 import ./meadows
 import ./logbook { Logbook }
 import ./panorama_view { Panorama }
+import ./waits
 import ./words
 
 action copy_challenge() {
@@ -28,14 +29,9 @@ task withdraw_challenge {
 }
 
 pub view Ending() {
-  var is_arriving = true
   live meadow_number = game.journey.meadow.number
 
-  // The second half of a double click on "See the journey" mustn't land on one of the buttons.
-  task arrive {
-    await sleep(game.double_click_time)
-    @is_arriving = false
-  }
+  task arrive { waits.block_choices() }
 
   <div class="ending">
     // The focus comes here and not to a button, so that one press too many can't lose the picture.
@@ -46,7 +42,7 @@ pub view Ending() {
       <p>{words.epitaph(game.journey)}</p>
     </hgroup>
     <Panorama journey={game.journey} rival={game.rival}/>
-    <div class="choices" inert={@is_arriving}>
+    <div class="choices" inert={waits.are_choices_blocked}>
       <button class="primary" on.click={game.try_again()}>"Try this meadow again"</button>
       <button on.click={game.try_another_meadow()}>
         <Icon name={icons.shuffle}/>"Another meadow"

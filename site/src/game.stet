@@ -7,11 +7,10 @@ import ./rules/kept { KeptRival }
 import ./rules/meadow { Meadow }
 import ./rules/repeat { advance_repeating, repeat_mark }
 import ./rules/rival { Rival }
+import ./waits
 
 // A hidden tab gets no frames. A longer gap counts as this many milliseconds, so the night waits.
 const longest_frame = 250
-
-pub const double_click_time = 600ms
 
 pub type Screen = cover | meadow | ending
 
@@ -47,7 +46,10 @@ pub live notice: Notice? = if @would_replace {
 }
 
 pub live stage = @journey.tonight.stage()
+
+// The night is held while it waits for Continue, and stopped while it's held or paused.
 pub live is_held = @has_come_back and @stage != :settled
+pub live is_stopped = @is_held or @is_paused
 
 // The drops that Repeat offers to open at, and those that it's going to.
 pub live offered_mark = repeat_mark(@rival, @journey)
@@ -55,7 +57,7 @@ pub live opening_at = if @has_used_repeat { @offered_mark } else { none }
 
 pub live can_repeat = @screen == :meadow
   and @offered_mark is not none
-  and not (@is_paused or @is_held or carry_on.running)
+  and not (@is_stopped or waits.are_presses_blocked)
 
 task open_page {
   arrive()
@@ -67,8 +69,7 @@ task open_page {
 fn return_to_page() {
   @returns += 1
   @is_paused = false
-  resume.stop()
-  carry_on.stop()
+  waits.stop_all()
   if @screen == :cover {
     @journey = Journey(Meadow(meadows.requested()))
     @rival = meadows.first_rival(@journey.meadow)
@@ -97,8 +98,8 @@ fn bring_back() {
 }
 
 pub fn press() {
-  if carry_on.running { return }
-  if @is_held { return carry_on() }
+  if waits.are_presses_blocked { return }
+  if @is_held { return continue_night() }
 
   @has_come_back = false
   match @screen {
@@ -130,22 +131,16 @@ pub fn press_picture() {
   press()
 }
 
-// This runs until a double press would be over. The night waits for it, so no moment is lost.
-action carry_on() {
-  skip if running
-
+fn continue_night() {
   @has_come_back = false
-  await sleep(double_click_time)
+  waits.block_presses()
 }
 
 pub fn pause() { @is_paused = true }
 
-// This runs until a double click would be over. The night waits for it, so no moment is lost.
-pub action resume() {
-  restart if running
-
+pub fn resume() {
   @is_paused = false
-  await sleep(double_click_time)
+  waits.block_pointer()
 }
 
 pub fn try_again() {
@@ -158,7 +153,7 @@ pub fn start_again() {
   try_again()
 
   // Repeat then appears where this button was, and mustn't take the second half of a double click.
-  if @rival.kind == :best and not was_against_best { resume() }
+  if @rival.kind == :best and not was_against_best { waits.block_pointer() }
 }
 
 pub fn try_another_meadow() {
@@ -167,7 +162,7 @@ pub fn try_another_meadow() {
   bring_back()
 
   // The second half of a double click mustn't go on with that journey, or start it again.
-  if @has_come_back { resume() }
+  if @has_come_back { waits.block_pointer() }
 }
 
 fn begin(meadow: Meadow, take next_rival: Rival) {
@@ -203,8 +198,7 @@ task record_distance {
 }
 
 task pass_time {
-  run while @screen == :meadow
-    and not (@is_paused or @is_held or resume.running or carry_on.running)
+  run while @screen == :meadow and not (@is_stopped or waits.is_clock_blocked)
 
   var last_frame = (await Window.next_frame()).round()
   loop {

@@ -72,7 +72,7 @@ fn ring(semitones: Int) {
 }
 
 task follow_wind {
-  run while @is_on and game.screen == :meadow and not game.is_paused and not game.is_held
+  run while @is_on and game.screen == :meadow and not game.is_stopped
 
   loop {
     _ = await Window.next_frame()

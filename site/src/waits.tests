@@ -25,3 +25,17 @@ test "R does nothing in the wait after Continue, but works in the wait after a p
   wait_for_dawn(tab)
   expect standings(tab) == ["4.03 m", "Your best 4.03 m", "Level"]
 }
+
+test "the ending's choices wait for 600 ms each time that it appears, and nothing else on it does" {
+  set_time_limit(120s)
+  tab = come_back_to(played(Meadow(8), [16, 100]))
+  for is_reload in [false, true] {
+    if is_reload { tab.reload() } else { tab.press("space") }
+    for pause in [599ms, 1ms] {
+      expect tab.count(css(".choices[inert]")) == 1 and tab.count(css("[inert], .shield")) == 1
+      wait(pause)
+    }
+
+    expect tab.count(css("[inert]")) == 0
+  }
+}
