@@ -1,6 +1,7 @@
 // The end of a journey.
 import icons { Icon }
 import widgets/toasts
+import ./challenges
 import ./game
 import ./meadows
 import ./logbook { Logbook }
@@ -11,7 +12,7 @@ import ./words
 action copy_challenge() {
   restart if running
 
-  link = meadows.link(game.journey)
+  link = challenges.link(game.journey)
   challenge = "My parasols went {words.headline(game.journey)}. Can yours go farther? {link}"
   if await Clipboard.write(challenge) {
     toasts.show("Copied. The link opens this meadow, with your journey as the rival.")

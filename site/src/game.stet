@@ -1,7 +1,9 @@
 // The journey that's being played, and what the player can do to it.
 import browser
+import ./challenges
 import ./keeping
 import ./meadows
+import ./rivals
 import ./rules/journey { Journey }
 import ./rules/kept { KeptRival }
 import ./rules/meadow { Meadow }
@@ -22,7 +24,7 @@ pub table Notice | text: Str {
 pub var screen = Screen.cover
 pub var is_paused = false
 pub var journey = Journey(Meadow(meadows.requested()))
-pub var rival = meadows.first_rival(@journey.meadow)
+pub var rival = rivals.first(@journey.meadow)
 
 // Whether Begin would replace a kept journey.
 var would_replace = false
@@ -39,7 +41,7 @@ pub var returns = 0
 // What the title screen has to say.
 pub live notice: Notice? = if @would_replace {
   :replacing
-} else if meadows.has_challenge() and @rival.kind != :challenger {
+} else if challenges.is_in_address() and @rival.kind != :challenger {
   :unreadable
 } else {
   none
@@ -72,7 +74,7 @@ fn return_to_page() {
   waits.stop_all()
   if @screen == :cover {
     @journey = Journey(Meadow(meadows.requested()))
-    @rival = meadows.first_rival(@journey.meadow)
+    @rival = rivals.first(@journey.meadow)
     arrive()
   } else {
     @has_come_back = true
@@ -143,10 +145,7 @@ pub fn resume() {
   waits.block_pointer()
 }
 
-pub fn try_again() {
-  meadow = @journey.meadow
-  begin(meadow, if @rival.stays_after(@journey) { @rival } else { meadows.usual_rival(meadow) })
-}
+pub fn try_again() { begin(@journey.meadow, rivals.next(@journey, @rival)) }
 
 pub fn start_again() {
   was_against_best = @rival.kind == :best
@@ -158,7 +157,7 @@ pub fn start_again() {
 
 pub fn try_another_meadow() {
   meadow = Meadow(meadows.move_on(@journey.meadow.number))
-  begin(meadow, meadows.usual_rival(meadow))
+  begin(meadow, rivals.usual(meadow))
   bring_back()
 
   // The second half of a double click mustn't go on with that journey, or start it again.
@@ -186,7 +185,7 @@ task follow_best {
   restart on meadows.best(@journey.meadow.number)
 
   if @screen == :cover and @rival.kind != :challenger {
-    @rival = meadows.usual_rival(@journey.meadow)
+    @rival = rivals.usual(@journey.meadow)
   }
 }
 
