@@ -1,6 +1,5 @@
 // The journey that's being played, and what the player can do to it.
 import browser
-import ./challenges
 import ./keeping
 import ./meadows
 import ./rivals
@@ -16,18 +15,10 @@ const longest_frame = 250
 
 pub type Screen = cover | meadow | ending
 
-pub table Notice | text: Str {
-  unreadable     | "That challenge couldn't be read."
-  replacing      | "Begin replaces the kept journey."
-}
-
 pub var screen = Screen.cover
 pub var is_paused = false
 pub var journey = Journey(Meadow(meadows.requested()))
 pub var rival = rivals.first(@journey.meadow)
-
-// Whether Begin would replace a kept journey.
-var would_replace = false
 
 // Whether this is a kept journey that the player has yet to go on with.
 pub var has_come_back = false
@@ -37,15 +28,6 @@ var has_used_repeat = false
 
 // How often Back or Forward has returned to this page without loading it again.
 pub var returns = 0
-
-// What the title screen has to say.
-pub live notice: Notice? = if @would_replace {
-  :replacing
-} else if challenges.is_in_address() and @rival.kind != :challenger {
-  :unreadable
-} else {
-  none
-}
 
 pub live stage = @journey.tonight.stage()
 
@@ -88,8 +70,6 @@ fn arrive() {
   if KeptRival.of(kept_rival) == KeptRival.of(@rival) { bring_back() }
 }
 
-pub fn look_for_kept() { @would_replace = keeping.find(@journey.meadow) is not none }
-
 fn bring_back() {
   kept = keeping.find(@journey.meadow) else return
   @journey = kept.journey
@@ -97,6 +77,11 @@ fn bring_back() {
   @has_used_repeat = kept.is_repeating
   @screen = if kept.is_on_ending { :ending } else { :meadow }
   @has_come_back = true
+}
+
+// Only the title screen's rival can change, since a journey's never does.
+pub fn choose_rival_again() {
+  if @screen == :cover and @rival.kind != :challenger { @rival = rivals.usual(@journey.meadow) }
 }
 
 pub fn press() {
@@ -120,17 +105,6 @@ fn go_on() {
 
 pub fn use_repeat() {
   if @can_repeat { @has_used_repeat = true }
-}
-
-// A stray touch on the title screen's picture mustn't cost a kept journey, even one that this tab
-// has yet to hear of.
-pub fn press_picture() {
-  if @screen == :cover {
-    look_for_kept()
-    if @would_replace { return }
-  }
-
-  press()
 }
 
 fn continue_night() {
@@ -178,15 +152,6 @@ task name_meadow {
   restart on @journey.meadow.number
 
   meadows.put_in_address(@journey.meadow.number)
-}
-
-// Until Begin, another tab may set a new best to race.
-task follow_best {
-  restart on meadows.best(@journey.meadow.number)
-
-  if @screen == :cover and @rival.kind != :challenger {
-    @rival = rivals.usual(@journey.meadow)
-  }
 }
 
 task record_distance {

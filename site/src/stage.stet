@@ -1,6 +1,7 @@
 // The canvas, and the loop that paints it.
 import browser
 import page
+import ./cover
 import ./game
 import ./paint/brush { Pen }
 import ./paint/framing { frame, glide }
@@ -17,7 +18,7 @@ pub view Stage() {
     on.pointerdown={
       if event.button != 0 { return }
       pointer.spend(event)
-      game.press_picture()
+      if game.screen == :cover { cover.press_picture() } else { game.press() }
     }
     on.mount={await animate(element)}
   ></canvas>
