@@ -1,4 +1,5 @@
 import widgets/tooltips
+import ./coming_back
 import ./cover { Cover }
 import ./dawn { DawnReport }
 import ./dock { Dock }
@@ -35,17 +36,26 @@ view Page() {
     on.pointerup={sound.wake()}
     on.mount={pointer.listen()}
   >
-    // After Back or Forward, the focus and the pictures start afresh, as they do after a reload.
-    if game.screen == :ending {
-      <Ending key={(@meadow_number, game.returns)}/>
-    } else {
-      <Play key={game.returns}/>
-    }
-
+    // After Back or Forward, the focus, the pictures and every task under this start afresh, as
+    // they do after a reload.
+    <Visit key={coming_back.returns}/>
     if game.is_paused { <Help/> }
     <tooltips.Tooltips/>
     <Keeper key={@meadow_number} number={@meadow_number}/>
   </main>
+}
+
+view Visit() {
+  live meadow_number = game.journey.meadow.number
+
+  task record_distance {
+    run while game.journey.is_over()
+    restart on @meadow_number
+
+    meadows.record(@meadow_number, game.journey.distance(), game.journey.stalks())
+  }
+
+  if game.screen == :ending { <Ending key={@meadow_number}/> } else { <Play/> }
 }
 
 view Play() {

@@ -2,6 +2,7 @@
 import icons { Icon }
 import widgets/toasts
 import ./challenges
+import ./coming_back
 import ./game
 import ./meadows
 import ./logbook { Logbook }
@@ -22,17 +23,16 @@ action copy_challenge() {
   }
 }
 
-// A toast with a button goes when its action stops, so no link is left for another meadow's end.
-task withdraw_challenge {
-  restart on game.screen, game.journey.meadow.number, game.returns
-
-  copy_challenge.stop()
-}
-
 pub view Ending() {
   live meadow_number = game.journey.meadow.number
 
   task arrive { waits.block_choices() }
+
+  // A toast with a button goes when its action stops, so no link is left for the next ending.
+  task withdraw_challenge {
+    on_exit(() => copy_challenge.stop())
+    await until false
+  }
 
   <div class="ending">
     // The focus comes here and not to a button, so that one press too many can't lose the picture.
@@ -45,7 +45,7 @@ pub view Ending() {
     <Panorama journey={game.journey} rival={game.rival}/>
     <div class="choices" inert={waits.are_choices_blocked}>
       <button class="primary" on.click={game.try_again()}>"Try this meadow again"</button>
-      <button on.click={game.try_another_meadow()}>
+      <button on.click={coming_back.visit_another_meadow()}>
         <Icon name={icons.shuffle}/>"Another meadow"
       </button>
       <button

@@ -1,10 +1,8 @@
 // The journey that's being played, and what the player can do to it.
 import browser
-import ./keeping
 import ./meadows
 import ./rivals
 import ./rules/journey { Journey }
-import ./rules/kept { KeptRival }
 import ./rules/meadow { Meadow }
 import ./rules/repeat { advance_repeating, repeat_mark }
 import ./rules/rival { Rival }
@@ -26,9 +24,6 @@ pub var has_come_back = false
 // Whether the player has used Repeat tonight.
 var has_used_repeat = false
 
-// How often Back or Forward has returned to this page without loading it again.
-pub var returns = 0
-
 pub live stage = @journey.tonight.stage()
 
 // The night is held while it waits for Continue, and stopped while it's held or paused.
@@ -42,42 +37,6 @@ pub live opening_at = if @has_used_repeat { @offered_mark } else { none }
 pub live can_repeat = @screen == :meadow
   and @offered_mark is not none
   and not (@is_stopped or waits.are_presses_blocked)
-
-task open_page {
-  arrive()
-  window.on_pageshow(event => if event.persisted { return_to_page() })
-}
-
-// The browser has held this page just as it was left, while other pages may have played on. So this
-// does what a reload would, except that a journey stays if none is kept.
-fn return_to_page() {
-  @returns += 1
-  @is_paused = false
-  waits.stop_all()
-  if @screen == :cover {
-    @journey = Journey(Meadow(meadows.requested()))
-    @rival = rivals.first(@journey.meadow)
-    arrive()
-  } else {
-    @has_come_back = true
-    bring_back()
-  }
-}
-
-fn arrive() {
-  if @rival.kind != :challenger { return bring_back() }
-  kept_rival = keeping.find(@journey.meadow)?.rival else return
-  if KeptRival.of(kept_rival) == KeptRival.of(@rival) { bring_back() }
-}
-
-fn bring_back() {
-  kept = keeping.find(@journey.meadow) else return
-  @journey = kept.journey
-  @rival = kept.rival
-  @has_used_repeat = kept.is_repeating
-  @screen = if kept.is_on_ending { :ending } else { :meadow }
-  @has_come_back = true
-}
 
 // Only the title screen's rival can change, since a journey's never does.
 pub fn choose_rival_again() {
@@ -129,13 +88,9 @@ pub fn start_again() {
   if @rival.kind == :best and not was_against_best { waits.block_pointer() }
 }
 
-pub fn try_another_meadow() {
+pub fn move_on() {
   meadow = Meadow(meadows.move_on(@journey.meadow.number))
   begin(meadow, rivals.usual(meadow))
-  bring_back()
-
-  // The second half of a double click mustn't go on with that journey, or start it again.
-  if @has_come_back { waits.block_pointer() }
 }
 
 fn begin(meadow: Meadow, take next_rival: Rival) {
@@ -146,19 +101,26 @@ fn begin(meadow: Meadow, take next_rival: Rival) {
   @has_used_repeat = false
 }
 
-// A reload has to open the journey's own meadow, even if midnight has brought a new one.
-task name_meadow {
-  run while @screen != :cover
-  restart on @journey.meadow.number
-
-  meadows.put_in_address(@journey.meadow.number)
+// Puts a kept journey in place of this one, where it waits for the player to go on with it.
+pub fn restore(take kept: Journey, take its_rival: Rival, is_on_ending: Bool, is_repeating: Bool) {
+  @journey = kept
+  @rival = its_rival
+  @screen = if is_on_ending { :ending } else { :meadow }
+  @has_come_back = true
+  @has_used_repeat = is_repeating
 }
 
-task record_distance {
-  run while @journey.is_over()
-  restart on @journey.meadow.number, @returns
-
-  meadows.record(@journey.meadow.number, @journey.distance(), @journey.stalks())
+// Leaves the game as if its page had just loaded. The title screen chooses its meadow and rival
+// again, and a journey that has begun waits for the player to go on with it.
+pub fn reopen() {
+  @is_paused = false
+  waits.stop_all()
+  if @screen == :cover {
+    @journey = Journey(Meadow(meadows.requested()))
+    @rival = rivals.first(@journey.meadow)
+  } else {
+    @has_come_back = true
+  }
 }
 
 task pass_time {
