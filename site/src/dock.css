@@ -17,21 +17,18 @@
    On the left, it would take the second half of a double click on "Try this meadow again". */
 .against-best { position: relative; padding-right: 4.75rem }
 .against-best .main-button { font-size: 1.1rem }
-.repeat { position: absolute; right: 0; touch-action: manipulation }
+.repeat { position: absolute; right: 0; height: 100%; padding: 0; touch-action: manipulation }
 .repeat.used { background: var(--pale); color: var(--earth) }
+.against-best .start-again { padding: 0 0.5rem }
 
 .repeat, .against-best .start-again {
   width: 4.25rem;
-  height: 100%;
-  padding: 0;
   border-radius: 1rem;
   font-size: 0.8125rem;
   line-height: 1.15;
   white-space: normal;
   text-wrap: balance;
 }
-
-.against-best .start-again { height: auto; padding-inline: 0.5rem }
 
 /* With this much room, the main button has its usual size and place. */
 @media (min-width: 56rem) {

@@ -1,6 +1,7 @@
 // The instruments and the buttons, under the picture.
 import ./game
 import ./lookout { Lookout }
+import ./pointer { SideButton }
 import ./rules/night { Drops, Night }
 
 pub view Dock() {
@@ -13,7 +14,9 @@ pub view Dock() {
     <WaterGauge night={game.journey.tonight} mark={game.rival.mark(game.journey)}/>
     <div class="buttons" class.against-best={game.rival.kind == :best}>
       <MainButton/>
-      if game.has_come_back and not game.journey.is_over() { <StartAgain/> }
+      if game.has_come_back and not game.journey.is_over() {
+        <SideButton class="start-again" on.click={game.start_again()}>"Start again"</SideButton>
+      }
       if game.offered_mark is not none { <Repeat/> }
     </div>
     <Clearance/>
@@ -22,15 +25,13 @@ pub view Dock() {
 
 // There's one button all night, and it's never really disabled, so it keeps the keyboard's focus.
 view MainButton() {
-  live is_waiting =
-    game.screen == :meadow and not game.is_held and game.stage is :sprouting | :drifting
-  live label = match (game.screen, game.stage) {
-    (:cover, _) => "Begin"
+  live is_waiting = not game.is_held and game.stage is :sprouting | :drifting
+  live label = match game.stage {
     _ if game.is_held => "Continue"
-    (_, :sprouting) => "Sprouting…"
-    (_, :rising) => "Open the parasol"
-    (_, :drifting) => "Drifting…"
-    (_, :settled) => if game.journey.is_over() { "See the journey" } else { "Next night" }
+    :sprouting => "Sprouting…"
+    :rising => "Open the parasol"
+    :drifting => "Drifting…"
+    :settled => if game.journey.is_over() { "See the journey" } else { "Next night" }
   }
 
   <button
@@ -44,34 +45,15 @@ view MainButton() {
   </button>
 }
 
-// Space works this button while it has the focus, so it hands the focus back once it's been used.
 view Repeat() {
-  <button
+  <SideButton
     class="repeat"
     class.used={game.opening_at is not none}
     aria-disabled={not game.can_repeat}
-    on.keydown.space={event.stop_propagation()}
-    on.click={
-      Window.focus("main-button")
-      game.use_repeat()
-    }
+    on.click={game.use_repeat()}
   >
     if game.opening_at is some(drops) { "Opening at {drops}" } else { "Repeat" }
-  </button>
-}
-
-// Space works this button while it has the focus, in place of the game's.
-view StartAgain() {
-  <button
-    class="start-again"
-    on.keydown.space={event.stop_propagation()}
-    on.click={
-      Window.focus("main-button")
-      game.start_again()
-    }
-  >
-    "Start again"
-  </button>
+  </SideButton>
 }
 
 view WaterGauge(night: Night, mark: Drops?) {

@@ -2,6 +2,7 @@
 import widgets/dialog
 import widgets/shortcuts
 import ./game
+import ./pointer
 import ./sentence { Sentence }
 import ./sound
 
@@ -36,7 +37,7 @@ pub fn hear_key(event: KeyEvent) {
 // The focus would otherwise go back to the pause button, where Space would only pause again.
 fn resume() {
   game.resume()
-  Window.focus("main-button")
+  pointer.focus_main_button()
 }
 
 pub view Help() {

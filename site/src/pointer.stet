@@ -1,5 +1,5 @@
-// Keeps a click or a touch from doing more than the player meant. This listens to the whole
-// document, so it covers the buttons of Stet's own parts too.
+// Keeps a click or a touch from doing more than the player meant, and decides which button then has
+// the focus. This listens to the whole document, so it covers the buttons of Stet's own parts too.
 import browser
 
 // Whether the latest press has already done its one thing.
@@ -39,4 +39,15 @@ fn hear_click(event: browser.PointerEvent) {
   if replace(edit @is_spent, false) { return event.stop_propagation() }
   button = event.target_element?.closest("button") else return
   button.focus(focus_visible: false, prevent_scroll: true)
+}
+
+// Space and Enter then belong to the game again.
+pub fn focus_main_button() { Window.focus("main-button") }
+
+// Any button in the meadow but the main one. While it has the focus, Space works it and not the
+// game, so it hands the focus back as it's used.
+pub view SideButton(children: view(), ...button) {
+  <button on.keydown.space={event.stop_propagation()} on.click={focus_main_button()} ...>
+    children()
+  </button>
 }

@@ -2,6 +2,7 @@
 import icons { Icon }
 import ./game
 import ./meadows
+import ./pointer { SideButton }
 import ./rules/journey { most_nights }
 import ./sound
 import ./words
@@ -38,19 +39,8 @@ pub view MeadowName() {
   </p>
 }
 
-// Space works this button while it has the focus, so it hands the focus back once it's been used.
 view Tool(label: Str, keys: Str, children: view(), on.use) {
-  <button
-    class="ghost icon"
-    aria-label={label}
-    data-tip={label}
-    data-tip-keys={keys}
-    on.keydown.space={event.stop_propagation()}
-    on.click={
-      Window.focus("main-button")
-      on.use()
-    }
-  >
+  <SideButton class="ghost icon" aria-label={label} data-tip={label} data-tip-keys={keys} on.click={on.use()}>
     children()
-  </button>
+  </SideButton>
 }
