@@ -15,7 +15,7 @@ pub view Dock() {
     <div class="buttons" class.against-best={game.rival.kind == :best}>
       <MainButton/>
       if game.has_come_back and not game.journey.is_over() {
-        <SideButton class="start-again" on.click={game.start_again()}>"Start again"</SideButton>
+        <SideButton class="start-again" on.click={game.abandon_journey()}>"Start again"</SideButton>
       }
       if game.offered_mark is not none { <Repeat/> }
     </div>

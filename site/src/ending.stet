@@ -44,7 +44,7 @@ pub view Ending() {
     </hgroup>
     <Panorama journey={game.journey} rival={game.rival}/>
     <div class="choices" inert={waits.are_choices_blocked}>
-      <button class="primary" on.click={game.try_again()}>"Try this meadow again"</button>
+      <button class="primary" on.click={game.retry_meadow()}>"Try this meadow again"</button>
       <button on.click={coming_back.visit_another_meadow()}>
         <Icon name={icons.shuffle}/>"Another meadow"
       </button>

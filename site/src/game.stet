@@ -78,11 +78,13 @@ pub fn resume() {
   waits.block_pointer()
 }
 
-pub fn try_again() { begin(@journey.meadow, rivals.next(@journey, @rival)) }
+// Replaces the journey with a new one in the same meadow.
+pub fn retry_meadow() { replace_journey(@journey.meadow, rivals.next(@journey, @rival)) }
 
-pub fn start_again() {
+// This is Start again, which is offered for an unfinished journey that has come back.
+pub fn abandon_journey() {
   was_against_best = @rival.kind == :best
-  try_again()
+  retry_meadow()
 
   // Repeat then appears where this button was, and mustn't take the second half of a double click.
   if @rival.kind == :best and not was_against_best { waits.block_pointer() }
@@ -90,10 +92,10 @@ pub fn start_again() {
 
 pub fn move_on() {
   meadow = Meadow(meadows.move_on(@journey.meadow.number))
-  begin(meadow, rivals.usual(meadow))
+  replace_journey(meadow, rivals.usual(meadow))
 }
 
-fn begin(meadow: Meadow, take next_rival: Rival) {
+fn replace_journey(meadow: Meadow, take next_rival: Rival) {
   @journey = Journey(meadow)
   @rival = next_rival
   @screen = :meadow

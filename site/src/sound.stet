@@ -1,4 +1,4 @@
-// The wind's hush, and chimes for the cap and for each spore that takes the lead.
+// The wind's hush, and chimes for the cap and for each spore that roots farther than the rest.
 import browser
 import random
 import storage
@@ -89,12 +89,13 @@ task ring_for_cap {
   ring(-5)
 }
 
-live lead = game.journey.heir().map(heir => heir - game.journey.tonight.site.origin)
+// How far from its mushroom tonight's farthest spore has taken root.
+live farthest_root = game.journey.heir().map(heir => heir - game.journey.tonight.site.origin)
 
 // The farther the spore went, the higher its note.
-task ring_for_lead {
-  restart on @lead
+task ring_for_root {
+  restart on @farthest_root
 
   if game.has_come_back { return }
-  if @lead is some(distance) { ring(scale[min(distance / 450, scale.size - 1)]) }
+  if @farthest_root is some(distance) { ring(scale[min(distance / 450, scale.size - 1)]) }
 }

@@ -2,14 +2,21 @@
 import ../rules/curves { mix }
 import ../rules/gains { gain }
 import ../rules/journey { Journey }
+import ../rules/night { Night }
 import ./camera { Camera }
 
 // A close view has room for the tallest mushroom, and for some of the wind that's on its way.
 const close_height = 580.0
 const close_width = 640.0
 
-// The camera draws back no further than this share of a close view's scale.
+// These are shares of a close view's scale. The camera starts to draw back as the cap opens, and by
+// dawn it has drawn back enough to leave sky for the report. It follows no spore beyond the widest.
+const closest_in_flight = 0.95
+const closest_at_dawn = 0.6
 const widest = 0.42
+
+// The camera trails its goal, so it aims where a spore will be in this many milliseconds.
+const look_ahead = 400
 
 // This many millimeters are kept in view on each side of whatever is being followed.
 const margin = 330.0
@@ -29,28 +36,38 @@ pub fn frame(journey: Journey, width: F64, height: F64, covered: F64 = 0.0) -> C
   night = journey.tonight
   origin = F64(night.site.origin)
   close = close_on(origin, width, height)
-
-  // The camera trails its goal, so it aims where the leading spore is about to be.
-  leader = night.spores.map(spore => spore.position(night.clock + 400).x).max() else origin
+  leader = night.spores.map(spore => spore.position(night.clock + look_ahead).x).max() else origin
   match night.stage() {
     :sprouting | :rising => close
-    :drifting => take_in(close, origin, leader, farthest: widest, closest: 0.95)
-    :settled => {
-      // Spores that overshot the heir are shown only as far as the parent stays in view too.
-      room = width / (widest * close.scale) - 2.0 * margin
-      last = max(F64(journey.distance()), min(leader, origin + room))
-      if gain(night.site.origin, journey.distance()) > short_flight {
-        return take_in(close, origin, last, farthest: widest, closest: 0.6)
-      }
-
-      headroom = close.ground - covered
-      under_report = headroom / (F64(night.height()) + cap_rise) / close.scale
-      closest = if headroom < least_headroom { 0.6 } else { min(0.6, under_report) }
-      take_in(close, origin, last, farthest: 0.0, closest: closest)
-    }
+    :drifting => take_in(close, origin, leader, farthest: widest, closest: closest_in_flight)
+    :settled => frame_dawn(journey, close, leader, covered)
   }
 }
 
+fn frame_dawn(journey: Journey, close: Camera, leader: F64, covered: F64) -> Camera {
+  night = journey.tonight
+  origin = F64(night.site.origin)
+
+  // Spores that overshot the heir are shown only as far as the parent stays in view too.
+  room = close.width / (widest * close.scale) - 2.0 * margin
+  last = max(F64(journey.distance()), min(leader, origin + room))
+  if gain(night.site.origin, journey.distance()) <= short_flight {
+    closest = closest_under_report(close, night, covered)
+    take_in(close, origin, last, farthest: 0.0, closest: closest)
+  } else {
+    take_in(close, origin, last, farthest: widest, closest: closest_at_dawn)
+  }
+}
+
+// How close a dawn's view can be without the report hiding the parent's cap.
+fn closest_under_report(close: Camera, night: Night, covered: F64) -> F64 {
+  headroom = close.ground - covered
+  if headroom < least_headroom { return closest_at_dawn }
+  min(closest_at_dawn, headroom / (F64(night.height()) + cap_rise) / close.scale)
+}
+
+// The soil takes a fifth of the picture's height, within limits that suit the counts on it. The
+// mushroom stands a tenth of the width right of the middle, since gusts come from the left.
 fn close_on(place: F64, width: F64, height: F64) -> Camera {
   ground = max(height - (height * 0.2).clamp(68.0, 150.0), 1.0)
   scale = min(ground / close_height, width / close_width)

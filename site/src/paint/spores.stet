@@ -79,8 +79,8 @@ pub fn paint_counts(pen: Pen, camera: Camera, meadow: Meadow, places: [Int]) {
 }
 
 // Plants a flag where the next mushroom will grow, or where a line ended. The pen is in pixels.
-pub fn paint_flag(pen: Pen, camera: Camera, heir: Int, text: Str) {
-  (x, top) = (camera.x_of(F64(heir)), camera.ground - 62.0)
+pub fn paint_flag(pen: Pen, camera: Camera, place: Int, text: Str) {
+  (x, top) = (camera.x_of(F64(place)), camera.ground - 62.0)
   glow(pen, x, camera.ground, 46.0, gold, 0.6)
   pen.fill_style = gold.css()
   pen.fill_rect(x - 0.75, top, 1.5, camera.ground - top)
