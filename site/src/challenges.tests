@@ -7,6 +7,7 @@ import ./playing {
 import ./rules/journey { Journey, played }
 import ./rules/kept { KeptJourney, KeptRival }
 import ./rules/meadow { Meadow }
+import ./rules/samples { long_figures, long_link }
 
 with test_tabs
 
@@ -29,8 +30,7 @@ test "the README's link names its challenger" {
 
 test "a challenger shows its drops only as it opens, and comes back by a reload or by its link" {
   set_time_limit(6m)
-  link = "/?meadow=8&rival=16-76-16-52-76-28-58"
-  tab = open_game(link)
+  tab = open_game(long_link)
   expect introduction(tab) == ["Your rival: The challenger, 23.21 m"]
   tab.click("Begin")
   grow_to(tab, 15)
@@ -40,7 +40,7 @@ test "a challenger shows its drops only as it opens, and comes back by a reload 
   play_night(tab, 50)
   for way_back in 0..3 {
     if way_back == 1 { tab.reload() }
-    if way_back == 2 { tab.visit(link) }
+    if way_back == 2 { tab.visit(long_link) }
     expect standings(tab) == ["1.42 m", "The challenger 4.03 m", "2.61 m behind"]
     expect tab.texts(css(".dawn dd")) == ["12", "28", "10", "0"]
   }
@@ -101,7 +101,13 @@ test "a link's rival is ignored unless it's exactly one finished journey in a me
   tab = open_game("/?meadow=8&rival=100")
   expect introduction(tab) == ["Your rival: The challenger, 0.00 m"]
   for rival in [
-    "16-76", "16-100-20", "16-101", "16-76-16-52-76-28-58-20", "abc", "", "16-100&rival=100",
+    "16-76",
+    "16-100-20",
+    "16-101",
+    long_figures.join("-") + "-20",
+    "abc",
+    "",
+    "16-100&rival=100",
   ] {
     tab.visit("/?meadow=8&rival={rival}")
     expect introduction(tab)
@@ -164,7 +170,7 @@ test "the logbook has the nights that only the player played, and no challenger 
 test "in a small window, the title screen has room for the rival, the warning and Begin" {
   set_time_limit(120s)
   tab = come_back_to(played(Meadow(8), [16]), has_touch: true)
-  tab.visit("/?meadow=8&rival=16-76-16-52-76-28-58")
+  tab.visit(long_link)
   for (width, height) in [(360, 640), (667, 375), (800, 600)] {
     tab.resize(width, height)
     expect tab.is_visible(warning) and not tab.overflows_horizontally(css("html, .cover"))

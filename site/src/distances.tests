@@ -5,6 +5,7 @@ import ./playing { come_back_to, logged, open_game, play_night }
 import ./rules/journey { played }
 import ./rules/meadow { Meadow, MeadowNumber }
 import ./rules/night { Drops }
+import ./rules/samples { long_stalks }
 import ./words
 
 test "a night's distance is the total after it less the total before it"
@@ -38,7 +39,7 @@ test "seven nights add up in the logbook and the captions, and a reload brings t
   tab.click("Begin")
   totals = ["1.36", "2.12", "3.45", "4.16", "5.69", "9.27", "13.16"]
   leads = ["2.67", "6.25", "6.83", "8.94", "10.33", "9.97", "10.05"]
-  for i, drops in [16, 76, 16, 52, 76, 28, 58] {
+  for i, drops in long_stalks {
     play_night(tab, drops)
     expect tab.texts(css("header .rival, .lead"))
       == ["The wild parasol {totals[i]} m", "{leads[i]} m ahead"]

@@ -79,7 +79,9 @@ pub fn resume() {
 }
 
 // Replaces the journey with a new one in the same meadow.
-pub fn retry_meadow() { replace_journey(@journey.meadow, rivals.next(@journey, @rival)) }
+pub fn retry_meadow() {
+  replace_journey(@journey.meadow, rivals.next(@journey, @rival))
+}
 
 // This is Start again, which is offered for an unfinished journey that has come back.
 pub fn abandon_journey() {

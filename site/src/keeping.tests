@@ -4,6 +4,7 @@ import ./playing {
   Lockstep, come_back_to, grow_to, keep, logged, open_game, play_night, spores_left, wait_for_dawn,
 }
 import ./rules/journey { played }
+import ./rules/samples { long_stalks, rising_after }
 
 with test_tabs
 
@@ -104,16 +105,9 @@ test "from Begin onward, a reload just after a press or between two frames chang
   expect tab.texts(css(".progress p")) == ["Night 2 of 7", "4.03 m"]
 }
 
-// In meadow 8, this is the first night with 30 drops in the stalk.
-fn rising() -> Journey {
-  var journey = Journey(Meadow(8))
-  journey.advance(1_500 + 30 * 130)
-  journey
-}
-
 test "however Continue is pressed twice, the cap stays shut and no moment is lost" {
   set_time_limit(4m)
-  (tab, way) = (come_back_to(rising()), each("button", "picture", "space", "enter"))
+  (tab, way) = (come_back_to(rising_after([], 30)), each("button", "picture", "space", "enter"))
   for pause in [500ms, 100ms] {
     match way {
       "button" => tab.tap(css(".main-button"))
@@ -130,7 +124,7 @@ test "however Continue is pressed twice, the cap stays shut and no moment is los
 }
 
 test "closing the help doesn't set a night going that has come back" {
-  tab = come_back_to(rising())
+  tab = come_back_to(rising_after([], 30))
   tab.press("p")
   tab.press("escape")
   wait(2s)
@@ -157,7 +151,7 @@ test "each meadow has its own journey, and starting one again records no best" {
 }
 
 test "the keyboard can start again, and Space then belongs to the game" {
-  tab = come_back_to(rising())
+  tab = come_back_to(rising_after([], 30))
   tab.press_in("Start again", each("space", "enter"))
   expect spores_left(tab) == 100 and tab.is_focused("Sprouting…")
   grow_to(tab, 2)
@@ -206,9 +200,7 @@ fn move_on_to(other: Journey, is_on_ending: Bool = false) -> BrowserTab {
 }
 
 test "Another meadow leaves this journey kept, and brings that one back as it was" {
-  var other = Journey(Meadow(other_meadow))
-  other.advance(1_500 + 30 * 130)
-  tab = move_on_to(other)
+  tab = move_on_to(rising_after([], 30, meadow: Meadow(other_meadow)))
   expect tab.texts(css(".meadow, .water b, .dock button"))
     == ["Meadow {other_meadow}", "30 drops", "70", "Continue", "Start again"]
   tab.visit("/?meadow=8")
@@ -258,7 +250,7 @@ test "two tabs on one meadow each play their own journey, and the last to save i
 
 test "a kept journey that's damaged or impossible is ignored, and so is its distance" {
   set_time_limit(4m)
-  tab = come_back_to(played(Meadow(8), [16, 76, 16, 52, 76, 28, 58]), is_on_ending: true)
+  tab = come_back_to(played(Meadow(8), long_stalks), is_on_ending: true)
   expect tab.is_visible("23.21 m in 7 nights")
   kept = tab.stored(:local, "journey-8") else panic("the journey was kept")
   for best in [23_206, 1_000] {

@@ -3,11 +3,12 @@ import ./playing { come_back_to, logged }
 import ./rules/journey { played }
 import ./rules/meadow { Meadow }
 import ./rules/night { Drops }
+import ./rules/samples { long_stalks }
 
 with test_tabs
 
 fn seven_nights() -> BrowserTab {
-  come_back_to(played(Meadow(8), [16, 76, 16, 52, 76, 28, 58]), is_on_ending: true)
+  come_back_to(played(Meadow(8), long_stalks), is_on_ending: true)
 }
 
 test "at 360 by 640, the seven nights fit on one screen" {
@@ -25,7 +26,7 @@ test "in any window, the logbook has every heading and figure on one screen, how
   set_time_limit(6m)
 
   // The second has the widest figures: 100 spores, 100 drops and None rooted.
-  stalks: List<Drops> = each([16, 76, 16, 52, 76, 28, 58], [0, 16, 100])
+  stalks: List<Drops> = each(long_stalks, [0, 16, 100])
   tab = come_back_to(played(Meadow(8), stalks), is_on_ending: true, has_touch: each(false, true))
   cells = tab.texts(css("th, td"))
   expect cells.size == 10 * (1 + 7)

@@ -7,6 +7,7 @@ import ./playing {
 import ./rules/journey { played }
 import ./rules/meadow { Meadow }
 import ./rules/night { Drops }
+import ./rules/samples { long_figures, long_link, long_stalks }
 
 with test_tabs
 
@@ -92,10 +93,10 @@ test "two tabs that play at once each keep their meadow's best" {
 test "the best is raced, with its mark from dusk, and stays the rival when there's a new one"
     with Lettering = FakeLettering() {
   set_time_limit(8m)
-  tab = come_back_to(played(Meadow(8), [16, 76, 16, 52, 76, 28, 58]), is_on_ending: true)
+  tab = come_back_to(played(Meadow(8), long_stalks), is_on_ending: true)
   wait(1s)
   tab.click("Copy a challenge")
-  expect (tab.copied() else "").ends_with("/?meadow=8&rival=16-76-16-52-76-28-58")
+  expect (tab.copied() else "").ends_with(long_link)
   tab.click("Try this meadow again")
   expect tab.is_visible("Sprouting…")
   expect tab.texts(css("header .rival, .mark")) == ["Your best 0.00 m", "16"]
@@ -119,7 +120,7 @@ test "the best is raced, with its mark from dusk, and stays the rival when there
   expect tab.texts(css(".verdict, .rival"))
     == ["You lost by 18.42 m", "Your rival: Your best, 23.21 m"]
   expect logged(tab, 2) == ["16", "40", "100", "", "", "", ""]
-  expect logged(tab, 9) == ["16", "76", "16", "52", "76", "28", "58"]
+  expect logged(tab, 9) == long_figures
   tab.resize(360, 640)
   expect tab.bounding_box(css(".logbook")).height < 640.0
   expect not tab.overflows_horizontally(css("html, .logbook > *"))

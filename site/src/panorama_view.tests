@@ -4,6 +4,7 @@ import ./playing { come_back_to }
 import ./rules/journey { played }
 import ./rules/meadow { Meadow }
 import ./rules/night { Drops }
+import ./rules/samples { long_stalks }
 
 with test_tabs
 
@@ -81,7 +82,7 @@ fn is_in_view(tab: BrowserTab, place: Int) -> Bool {
 // The first is ahead of the rival, and the second is far behind it.
 test "the tour goes from the start to the player's flag within 20 seconds, and stays there" {
   set_time_limit(4m)
-  stalks: List<Drops> = each([16, 76, 16, 52, 76, 28, 58], [16, 40, 100])
+  stalks: List<Drops> = each(long_stalks, [16, 40, 100])
   journey = played(Meadow(8), stalks)
   tab = come_back_to(journey, is_on_ending: true)
   tab.resize(each(360, 1_280), 640)
@@ -96,7 +97,7 @@ test "the tour goes from the start to the player's flag within 20 seconds, and s
 
 test "with reduced motion, the panorama shows its left end and stays there" {
   set_time_limit(120s)
-  tab = come_back_to(played(Meadow(8), [16, 76, 16, 52, 76, 28, 58]), is_on_ending: true)
+  tab = come_back_to(played(Meadow(8), long_stalks), is_on_ending: true)
   tab.set_reduced_motion(true)
   tab.reload()
   wait(250ms)

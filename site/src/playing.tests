@@ -4,7 +4,6 @@ import test_tabs { BrowserTab, css, open_blank_tab, wait }
 import ./rules/journey { Journey, played }
 import ./rules/kept { KeptJourney, KeptRival }
 import ./rules/meadow { Meadow }
-import ./rules/night { Drops, time_after }
 
 pub fn open_game(
   address: Str = "/?meadow=1",
@@ -91,14 +90,6 @@ pub fn finish_short_journey(tab: BrowserTab) {
   tab.click("Next night")
   wait_for_dawn(tab)
   tab.click("See the journey")
-}
-
-// A journey in meadow 8 that has had these nights, and is this far into the next.
-pub fn rising_after(stalks: [Drops], drops: Drops) -> Journey {
-  var journey = played(Meadow(8), stalks)
-  journey.go_on()
-  journey.advance(u16(time_after(drops)))
-  journey
 }
 
 // The page, and a journey that's kept in step with it, so that a test knows to the millisecond what

@@ -1,8 +1,9 @@
 // One click, tap or key does one thing at most, and a click that's called off does nothing.
 import test_tabs { BoundingBox, BrowserTab, css, role, wait }
-import ./playing { come_back_to, grow_to, keep, open_game, rising_after, wait_for_dawn }
+import ./playing { come_back_to, grow_to, keep, open_game, wait_for_dawn }
 import ./rules/journey { played }
 import ./rules/meadow { Meadow }
+import ./rules/samples { rising_after }
 
 with test_tabs
 

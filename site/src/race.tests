@@ -1,8 +1,9 @@
 // The race as the page shows it, from the title screen to each dawn.
 import test_tabs { css, wait }
-import ./playing { come_back_to, grow_to, keep, open_game, rising_after, standings, wait_for_dawn }
+import ./playing { come_back_to, grow_to, keep, open_game, standings, wait_for_dawn }
 import ./rules/journey { played }
 import ./rules/meadow { Meadow }
+import ./rules/samples { long_stalks, rising_after }
 
 with test_tabs
 
@@ -27,7 +28,7 @@ test "the title screen names the wild parasol, whose total moves only at the pla
 
 test "in any window, the dawn report has the lead, and covers none of the top bar" {
   set_time_limit(120s)
-  tab = come_back_to(played(Meadow(8), [16, 76, 16, 52, 76, 28, 58]), has_touch: each(false, true))
+  tab = come_back_to(played(Meadow(8), long_stalks), has_touch: each(false, true))
   wait(1s)
   for (width, height) in [
     (360, 640), (667, 375), (720, 900), (800, 600), (1_088, 600), (1_280, 400),

@@ -1,16 +1,15 @@
 // Repeat as the page offers it. These are all in meadow 8.
 import test_tabs { BoundingBox, BrowserTab, css, wait }
 import ./playing {
-  grow_to, keep, logged, open_game, play_night, rising_after, spores_left, standings, wait_for_dawn,
+  grow_to, keep, logged, open_game, play_night, spores_left, standings, wait_for_dawn,
 }
 import ./rules/journey { played }
 import ./rules/kept { KeptRival }
 import ./rules/meadow { Meadow }
 import ./rules/rival { Rival }
+import ./rules/samples { long_figures, long_link, long_stalks, rising_after }
 
 with test_tabs
-
-const long_best: List<Int> = [16, 76, 16, 52, 76, 28, 58]
 
 fn open_with_best(stalks: [Int], has_touch: Bool = false) -> BrowserTab {
   best = Rival.of(:best, Meadow(8), stalks) else panic("that's a finished journey")
@@ -25,7 +24,7 @@ fn open_with_best(stalks: [Int], has_touch: Bool = false) -> BrowserTab {
 }
 
 fn race_best(has_touch: Bool = false) -> BrowserTab {
-  tab = open_with_best(long_best, has_touch: has_touch)
+  tab = open_with_best(long_stalks, has_touch: has_touch)
   tab.click("Begin")
   tab
 }
@@ -42,7 +41,7 @@ fn wait_for_cap(tab: BrowserTab) {
 test "seven repeated nights are a dead heat, at four frames a second or at sixty" {
   set_time_limit(10m)
   (tab, frame_rate) = (race_best(), each(4, 60))
-  for i, mark in long_best {
+  for i, mark in long_stalks {
     expect buttons(tab) == ["Sprouting…", "Repeat"]
     tab.click("Repeat")
     expect buttons(tab) == ["Sprouting…", "Opening at {mark}"]
@@ -65,9 +64,9 @@ test "seven repeated nights are a dead heat, at four frames a second or at sixty
   wait(1s)
   expect tab.texts(css(".verdict")) == ["A dead heat"]
   expect tab.has_text(css("hgroup"), "Of 378 spores, 43 found damp soil.")
-  expect logged(tab, 2) == ["16", "76", "16", "52", "76", "28", "58"]
+  expect logged(tab, 2) == long_figures
   tab.click("Copy a challenge")
-  expect (tab.copied() else "").ends_with("rival=16-76-16-52-76-28-58")
+  expect (tab.copied() else "").ends_with(long_link)
 }
 
 test "six nights repeated by R and a better seventh set the next try's best" {
@@ -178,7 +177,7 @@ test "Repeat still works on the mark's own drop, and is withdrawn at the next" {
 
 test "R does nothing on the title screen, at dawn, or while the game is paused or has come back" {
   set_time_limit(4m)
-  tab = open_with_best(long_best)
+  tab = open_with_best(long_stalks)
   tab.press("r")
   tab.click("Begin")
   grow_to(tab, 5)
@@ -237,7 +236,7 @@ test "a reload doesn't take Repeat back, even before the next frame" {
 
 test "Repeat belongs to its own tab's journey, and Start again leaves it behind" {
   set_time_limit(120s)
-  (first, second) = (open_with_best(long_best), open_game("/?meadow=8"))
+  (first, second) = (open_with_best(long_stalks), open_game("/?meadow=8"))
   for tab in [first, second] { tab.click("Begin") }
   first.press("r")
   wait(500ms)
@@ -269,8 +268,8 @@ test "a kept journey from before Repeat offers it, and one with an impossible Re
 
 test "a double click on Start again doesn't use a Repeat that takes its place" {
   set_time_limit(120s)
-  tab = open_with_best(long_best)
-  rival: KeptRival = each(:wild, :best(long_best))
+  tab = open_with_best(long_stalks)
+  rival: KeptRival = each(:wild, :best(long_stalks))
   keep(tab, rising_after([], 10), rival: rival)
   tab.resize(360, 640)
   tab.reload()
@@ -286,7 +285,7 @@ test "a double click on Start again doesn't use a Repeat that takes its place" {
 
 test "in any window, Repeat is clear of a double click on Begin or Try this meadow again" {
   set_time_limit(4m)
-  tab = open_with_best(long_best, has_touch: each(false, true))
+  tab = open_with_best(long_stalks, has_touch: each(false, true))
   begins = in_each_window(tab, "Begin")
   tab.click("Begin")
   repeats = in_each_window(tab, "Repeat")

@@ -1,10 +1,9 @@
 import test_tabs { BrowserTab, TestColor, css, wait }
 import ./paint/camera { Camera }
-import ./playing {
-  Lockstep, begin, come_back_to, grow_to, keep, open_game, play_night, rising_after,
-}
-import ./rules/journey { Journey }
+import ./playing { Lockstep, begin, come_back_to, grow_to, keep, open_game, play_night }
+import ./rules/journey { Journey, played }
 import ./rules/meadow { Meadow }
+import ./rules/samples { rising_after }
 
 with test_tabs
 
@@ -96,10 +95,7 @@ test "spores and the flag are drawn where they landed, and the next night's gust
   play_night(tab, 64)
   wait(3s)
 
-  var journey = Journey(Meadow(1))
-  journey.advance(1_500 + 64 * 130)
-  journey.open_cap()
-  journey.advance(30_000)
+  var journey = played(Meadow(1), [64])
   canvas = tab.bounding_box(css(".stage"))
   camera = frame(journey, canvas.width, canvas.height)
   expect has_gold(tab, camera, 1_120.0, camera.ground)

@@ -40,7 +40,13 @@ pub view MeadowName() {
 }
 
 view Tool(label: Str, keys: Str, children: view(), on.use) {
-  <SideButton class="ghost icon" aria-label={label} data-tip={label} data-tip-keys={keys} on.click={on.use()}>
+  <SideButton
+    class="ghost icon"
+    aria-label={label}
+    data-tip={label}
+    data-tip-keys={keys}
+    on.click={on.use()}
+  >
     children()
   </SideButton>
 }

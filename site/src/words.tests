@@ -1,4 +1,5 @@
 import ./rules/meadow { Meadow }
+import ./rules/samples { rising_after }
 
 test "the forecast counts down to a gust, and then sees it off" {
   wind = Wind(100)
@@ -24,22 +25,17 @@ test "in any wind, the forecast never calls it calm with a gust less than four s
 
 expect meters(0) == "0.00 m" and meters(3_074) == "3.07 m" and meters(11_995) == "12.00 m"
 
-fn journey_after(drops: u16, meadow: Meadow = Meadow(1)) -> Journey {
-  var journey = Journey(meadow)
-  journey.advance(1_500 + drops * 130)
-  journey
-}
-
 // The grass there is 118 mm tall, and ten drops take the cap from 90 mm to 120.
 test "the advice follows the grass and the water" {
-  expect advice(journey_after(9)).ends_with("Rise above the grass.")
-  expect advice(journey_after(10)).starts_with("Clear of the grass.")
-  expect advice(journey_after(85)).starts_with("The water is running out.")
-  expect advice(journey_after(100)) == "The stalk has drunk every drop."
+  meadow = Meadow(1)
+  expect advice(rising_after([], 9, meadow: meadow)).ends_with("Rise above the grass.")
+  expect advice(rising_after([], 10, meadow: meadow)).starts_with("Clear of the grass.")
+  expect advice(rising_after([], 85, meadow: meadow)).starts_with("The water is running out.")
+  expect advice(rising_after([], 100, meadow: meadow)) == "The stalk has drunk every drop."
 }
 
 test "spores that all fall on stone are counted, and come to nothing" {
-  var journey = journey_after(60, meadow: Meadow.of(1, [(:stone, 100_000)]))
+  var journey = rising_after([], 60, meadow: Meadow.of(1, [(:stone, 100_000)]))
   journey.open_cap()
   journey.advance(2_400)
   expect advice(journey) == "0 in the cap · 40 in the air · 0 landed"

@@ -1,15 +1,15 @@
 import ./journey { played }
 import ./meadow { MeadowNumber }
 import ./night { time_after }
+import ./samples { long_stalks }
 
 fn challenger(stalks: [Int]) -> Rival? { Rival.of(:challenger, Meadow(8), stalks) }
 
 test "only the stalks of exactly one finished journey make a rival" {
-  expect challenger([16, 76, 16, 52, 76, 28, 58])?.distance() == 23_206
+  expect challenger(long_stalks)?.distance() == 23_206
   expect challenger([16, 100])?.distance() == 4_034 and challenger([22, 100])?.distance() == 4_026
   expect challenger([100])?.distance() == 0
-  stalks: List<Int> =
-    each([], [16, 76], [16, 100, 20], [16, 101], [-1, 100], [16, 76, 16, 52, 76, 28, 58, 20])
+  stalks: List<Int> = each([], [16, 76], [16, 100, 20], [16, 101], [-1, 100], long_stalks + [20])
   expect challenger(stalks) is none
 }
 
