@@ -1,4 +1,5 @@
 import test_tabs { BrowserTab, css, wait }
+import ./measuring { top_layer }
 import ./playing { begin, grow_to, open_game, play_night, spores_left, wait_for_dawn }
 
 with test_tabs
@@ -44,13 +45,13 @@ fn Twins.press_at(self, x: F64, y: F64) {
 }
 
 fn Twins.press_in_tab(self, tab: BrowserTab, x: F64, y: F64) {
-  top_layer = css(if tab.count(css("dialog")) == 0 { "html" } else { "dialog" })
-  box = tab.bounding_box(top_layer)
+  layer = top_layer(tab)
+  box = tab.bounding_box(layer)
   if @has_touch {
-    tab.finger_down(top_layer, x - box.x, y - box.y)
+    tab.finger_down(layer, x - box.x, y - box.y)
     tab.finger_up()
   } else {
-    tab.point_at(top_layer, x - box.x, y - box.y)
+    tab.point_at(layer, x - box.x, y - box.y)
     tab.pointer_down()
     tab.pointer_up()
   }

@@ -2,7 +2,8 @@
 import json
 import test_tabs { BrowserTab, css, wait }
 import ./playing {
-  come_back_to, grow_to, keep, logged, open_game, play_night, standings, wait_for_dawn,
+  begin, come_back_to, end_journey, grow_to, keep, keep_best, logged, open_game, play_night,
+  standings,
 }
 import ./rules/journey { Journey, played }
 import ./rules/kept { KeptJourney, KeptRival }
@@ -14,14 +15,6 @@ with test_tabs
 const warning = "Begin replaces the kept journey."
 
 fn introduction(tab: BrowserTab) -> List<Text> { tab.texts(css(".cover .rival, .cover .notice")) }
-
-// From a dawn, this lets the next night go by with no press.
-fn end_journey(tab: BrowserTab) {
-  tab.click("Next night")
-  wait_for_dawn(tab)
-  tab.click("See the journey")
-  wait(1s)
-}
 
 test "the README's link names its challenger" {
   tab = open_game("/?meadow=8&rival=16-40-100")
@@ -54,8 +47,7 @@ test "a challenger shows its drops only as it opens, and comes back by a reload 
 
 test "a challenger stays after a dead heat, and gives way to the best once it's beaten" {
   set_time_limit(8m)
-  tab = open_game("/?meadow=8&rival=22-100")
-  tab.click("Begin")
+  tab = begin("/?meadow=8&rival=22-100")
   play_night(tab, 16)
   expect standings(tab) == ["4.03 m", "The challenger 4.03 m", "Level"]
   end_journey(tab)
@@ -77,8 +69,7 @@ test "a challenger stays after a dead heat, and gives way to the best once it's 
 
 test "a challenger whose line has ended stays at its distance, with no mushroom or mark" {
   set_time_limit(6m)
-  tab = open_game("/?meadow=8&rival=16-100")
-  tab.click("Begin")
+  tab = begin("/?meadow=8&rival=16-100")
   play_night(tab, 16)
   expect standings(tab) == ["4.03 m", "The challenger 4.03 m", "Level"]
   tab.click("Next night")
@@ -148,7 +139,7 @@ test "a challenger isn't taken for another, or for a best that has the same stal
   rival: KeptRival = each(:best([22, 100]), :challenger([16, 100]))
   tab = come_back_to(played(Meadow(8), [16]), rival: rival)
   tab.visit("/?meadow=8&rival=22-100")
-  tab.store(:local, "bests", `{"distances":[[8,4034]],"stalks":[[8,[16,100]]]}`)
+  keep_best(tab, [16, 100])
   expect introduction(tab) == ["Your rival: The challenger, 4.03 m", warning]
 }
 

@@ -1,7 +1,7 @@
 // The nights' distances, wherever they're shown.
 import test_tabs { css, wait }
 import ./paint/lettering { FakeLettering, Lettering }
-import ./playing { come_back_to, logged, open_game, play_night }
+import ./playing { begin, come_back_to, logged, play_night }
 import ./rules/journey { played }
 import ./rules/meadow { Meadow, MeadowNumber }
 import ./rules/night { Drops }
@@ -11,8 +11,7 @@ import ./words
 test "a night's distance is the total after it less the total before it"
     with test_tabs, Lettering = FakeLettering() {
   set_time_limit(4m)
-  tab = open_game("/?meadow=8")
-  tab.click("Begin")
+  tab = begin("/?meadow=8")
   play_night(tab, 16)
   expect tab.texts(css(".distance")) == ["4.03 m"]
   tab.click("Next night")
@@ -35,8 +34,7 @@ test "the night's best moment is quoted in the same way" with test_tabs {
 test "seven nights add up in the logbook and the captions, and a reload brings the same ending"
     with test_tabs, Lettering = FakeLettering() {
   set_time_limit(10m)
-  tab = open_game("/?meadow=8")
-  tab.click("Begin")
+  tab = begin("/?meadow=8")
   totals = ["1.36", "2.12", "3.45", "4.16", "5.69", "9.27", "13.16"]
   leads = ["2.67", "6.25", "6.83", "8.94", "10.33", "9.97", "10.05"]
   for i, drops in long_stalks {

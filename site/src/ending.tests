@@ -1,9 +1,8 @@
 import test_tabs { BrowserTab, css, wait }
+import ./measuring { across, ground_level, panorama_color }
 import ./paint/lettering { FakeLettering, Lettering, Writing, check_counts, counts_in, tally }
 import ./paint/panorama { panorama_camera }
-import ./playing {
-  begin, come_back_to, finish_short_journey, logged, open_game, play_night, wait_for_dawn,
-}
+import ./playing { begin, come_back_to, end_journey, logged, play_night }
 import ./rules/journey { played }
 import ./rules/meadow { Meadow }
 import ./rules/night { Drops }
@@ -11,13 +10,9 @@ import ./rules/rival { Rival }
 
 with test_tabs
 
-// The places at which the panorama has a stalk. It's 460 units high, with the ground at 360, and
-// has 0.52 units to a millimeter from 700 mm upwind.
+// The places at which the panorama has a stalk.
 fn stalks_among(tab: BrowserTab, places: [Int]) -> List<Int> {
-  unit = tab.bounding_box(css("#panorama")).height / 460.0
-  places.filter(
-    place => tab.color_at(css("#panorama"), F64(place + 700) * 0.52 * unit, 345.0 * unit).r > 130
-  )
+  places.filter(place => panorama_color(tab, place, ground_level - 15.0).r > 130)
 }
 
 const seven_stalks: List<Drops> = [17, 79, 24, 68, 49, 58, 20]
@@ -39,7 +34,7 @@ fn check_panorama_text(writings: [Writing]) {
   ]
 
   flags = writings.filter(writing => writing.text == "14.69 m")
-  expect flags.size == 1 and F64(flags[0].x).is_near((14_690.0 + 700.0) * 0.52, 4.0)
+  expect flags.size == 1 and F64(flags[0].x).is_near(across(14_690), 4.0)
 }
 
 // Gives the name, width and height of the one file that Save the panorama writes.
@@ -118,7 +113,8 @@ test "the longest journey that's known has its figures, and is saved whole" {
 test "the panorama travels until it's touched, and the meadow can then be tried again" {
   set_time_limit(4m)
   tab = begin()
-  finish_short_journey(tab)
+  play_night(tab, 17)
+  end_journey(tab, shown_for: 0s)
   expect tab.texts(css("hgroup > *")) == [
     "1.25 m in 2 nights",
     "You lost by 15.19 m",
@@ -144,18 +140,10 @@ test "the panorama travels until it's touched, and the meadow can then be tried 
   expect tab.texts(css(".progress p")) == ["Night 1 of 7", "0.00 m"]
 }
 
-// The quickest way to the end is never to press.
-fn end_at_once(tab: BrowserTab) {
-  wait_for_dawn(tab)
-  tab.click("See the journey")
-  wait(1s)
-}
-
 test "a journey with no press sets no best, so the next try races the wild parasol" {
   set_time_limit(120s)
-  tab = open_game("/?meadow=8")
-  tab.click("Begin")
-  end_at_once(tab)
+  tab = begin("/?meadow=8")
+  end_journey(tab)
   expect tab.texts(css("h1, .verdict, hgroup > :last-child, .best")) == [
     "0.00 m in 1 night",
     "You lost by 13.16 m",
@@ -169,7 +157,7 @@ test "on a phone, the button works in a journey that's begun just after copying 
   set_time_limit(4m)
   tab = begin()
   tab.resize(360, 740)
-  end_at_once(tab)
+  end_journey(tab)
   tab.click("Copy a challenge")
   tab.click("Try this meadow again")
   wait(2s)
@@ -186,7 +174,7 @@ test "on any screen, nothing from an ending covers the next journey's map, gauge
     (900, 600, "Another meadow"),
   ] {
     tab.resize(width, height)
-    end_at_once(tab)
+    end_journey(tab)
     expect not tab.screen().contains("Copied.")
     tab.click("Save the panorama")
     tab.click("Copy a challenge")
@@ -205,7 +193,7 @@ test "a phone that's turned on its side still shows the panorama from the sky to
   set_time_limit(4m)
   tab = begin()
   tab.resize(360, 740)
-  end_at_once(tab)
+  end_journey(tab)
   tab.resize(740, 360)
   wait(500ms)
   (frame, picture) = (tab.bounding_box(css(".panorama")), tab.bounding_box(css("#panorama")))
@@ -236,7 +224,7 @@ test "the panorama fits any window, as it travels, once it has stopped, and afte
   set_time_limit(6m)
   tab = begin()
   tab.set_reduced_motion(each(false, true))
-  end_at_once(tab)
+  end_journey(tab)
   check_fit_in_each_window(tab)
   wait(10s)
   check_fit_in_each_window(tab)

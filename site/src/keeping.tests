@@ -1,18 +1,13 @@
 import test_tabs { BrowserTab, css, wait }
 import ./paint/lettering { FakeLettering, Lettering }
 import ./playing {
-  Lockstep, come_back_to, grow_to, keep, logged, open_game, play_night, spores_left, wait_for_dawn,
+  begin, bests_text, come_back_to, grow_to, keep, keep_best, logged, open_game, play_night,
+  spores_left, wait_for_dawn,
 }
 import ./rules/journey { played }
 import ./rules/samples { long_stalks, rising_after }
 
 with test_tabs
-
-fn begin_meadow_8() -> BrowserTab {
-  tab = open_game("/?meadow=8")
-  tab.click("Begin")
-  tab
-}
 
 // The dawn after opening at 16 and then 40 drops in meadow 8.
 fn check_second_dawn(tab: BrowserTab) {
@@ -23,7 +18,7 @@ fn check_second_dawn(tab: BrowserTab) {
 
 test "a night stands still where it was left, goes on from there, and comes back at its dawn" {
   set_time_limit(4m)
-  tab = begin_meadow_8()
+  tab = begin("/?meadow=8")
   play_night(tab, 16)
   tab.click("Next night")
   grow_to(tab, 30)
@@ -50,7 +45,7 @@ test "a night stands still where it was left, goes on from there, and comes back
 
 test "spores that were in the air land once each, and their cap can't be opened again" {
   set_time_limit(4m)
-  tab = begin_meadow_8()
+  tab = begin("/?meadow=8")
   grow_to(tab, 50)
   tab.click("Open the parasol")
   wait(3s)
@@ -87,7 +82,7 @@ fn check_reload(tab: BrowserTab) {
 
 test "from Begin onward, a reload just after a press or between two frames changes nothing" {
   set_time_limit(4m)
-  tab = begin_meadow_8()
+  tab = begin("/?meadow=8")
   check_reload(tab)
   grow_to(tab, 16)
   check_reload(tab)
@@ -254,7 +249,7 @@ test "a kept journey that's damaged or impossible is ignored, and so is its dist
   expect tab.is_visible("23.21 m in 7 nights")
   kept = tab.stored(:local, "journey-8") else panic("the journey was kept")
   for best in [23_206, 1_000] {
-    bests = "\{\"distances\":[[8,{best}]]}"
+    bests = bests_text(8, best)
     tab.store(:local, "bests", bests)
     for damaged in [
       "nonsense",
@@ -280,7 +275,7 @@ test "a kept journey that's damaged or impossible is ignored, and so is its dist
 
 test "if the browser can't save, the game says so once and plays on, and no old save comes back" {
   set_time_limit(4m)
-  tab = begin_meadow_8()
+  tab = begin("/?meadow=8")
   grow_to(tab, 5)
   tab.set_storage_full(true)
   wait(250ms)
@@ -293,7 +288,7 @@ test "if the browser can't save, the game says so once and plays on, and no old 
 
 test "a journey from before there were rivals races the wild parasol, until it's started again" {
   tab = open_game("/?meadow=8")
-  tab.store(:local, "bests", `{"distances":[[8,4034]],"stalks":[[8,[16,100]]]}`)
+  keep_best(tab, [16, 100])
   tab.store(
     :local,
     "journey-8",

@@ -1,7 +1,7 @@
 import test_tabs { css, wait }
 import ./paint/lettering { FakeLettering, Lettering }
 import ./playing {
-  begin, come_back_to, finish_short_journey, logged, open_game, play_night, standings,
+  begin, bests_text, come_back_to, end_journey, logged, open_game, play_night, standings,
   wait_for_dawn,
 }
 import ./rules/journey { played }
@@ -25,8 +25,8 @@ test "the address chooses the meadow, and a bad one gives today's" {
 test "a journey can be shared, and its distance is kept for that meadow alone" {
   set_time_limit(4m)
   tab = begin()
-  finish_short_journey(tab)
-  wait(1s)
+  play_night(tab, 17)
+  end_journey(tab)
   expect tab.texts(css(".best")) == ["Your best in meadow 1 is 1.25 m."]
   tab.click("Copy a challenge")
   challenge = tab.copied() else ""
@@ -46,8 +46,9 @@ test "a journey can be shared, and its distance is kept for that meadow alone" {
 test "a shorter journey doesn't replace a best that another tab set meanwhile" {
   set_time_limit(4m)
   tab = begin()
-  tab.store(:local, "bests", `{"distances":[[1,9000]]}`, is_heard: false)
-  finish_short_journey(tab)
+  tab.store(:local, "bests", bests_text(1, 9_000), is_heard: false)
+  play_night(tab, 17)
+  end_journey(tab, shown_for: 0s)
   expect tab.texts(css(".best")) == ["Your best in meadow 1 is 9.00 m."]
 }
 
@@ -57,9 +58,7 @@ test "a longer journey replaces the best, but only once it's finished" {
   tab.store(:local, "bests", `{"distances":[[1,1246],[2,500]]}`)
 
   // The first try gets nowhere, so this also shows that a second one is recorded.
-  wait_for_dawn(tab)
-  tab.click("See the journey")
-  wait(1s)
+  end_journey(tab)
   tab.click("Try this meadow again")
   play_night(tab, 17)
   tab.click("Next night")
@@ -108,7 +107,7 @@ test "the best is raced, with its mark from dusk, and stays the rival when there
   expect standings(tab) == ["4.79 m", "Your best 8.37 m", "3.58 m behind"]
 
   // Another tab sets a longer best meanwhile.
-  tab.store(:local, "bests", `{"distances":[[8,30000]]}`)
+  tab.store(:local, "bests", bests_text(8, 30_000))
   tab.click("Next night")
   wait_for_dawn(tab)
   tab.reload()
@@ -138,10 +137,7 @@ test "a best from before there were rivals shows and has to be beaten, but isn't
     == ["Meadow 8, best 23.21 m", "Your rival: The wild parasol, 13.16 m"]
   tab.click("Begin")
   play_night(tab, 16)
-  tab.click("Next night")
-  wait_for_dawn(tab)
-  tab.click("See the journey")
-  wait(1s)
+  end_journey(tab)
   expect tab.texts(css(".verdict, .best"))
     == ["You lost by 9.13 m", "Your best in meadow 8 is 23.21 m."]
   tab.click("Try this meadow again")
@@ -170,10 +166,7 @@ test "a dead heat replaces the best just when it's longer in millimeters" {
   tab.click("Try this meadow again")
   expect tab.texts(css(".mark")) == ["{best}"]
   play_night(tab, drops)
-  tab.click("Next night")
-  wait_for_dawn(tab)
-  tab.click("See the journey")
-  wait(1s)
+  end_journey(tab)
   expect tab.texts(css(".verdict")) == ["A dead heat"]
   tab.click("Try this meadow again")
   expect tab.texts(css(".mark")) == ["16"]

@@ -1,4 +1,5 @@
 import test_tabs { BrowserTab, css, wait }
+import ./measuring { across, check_no_overlaps, ground_level, panorama_color, panorama_unit }
 import ./paint/lettering { FakeLettering, Lettering }
 import ./playing { come_back_to }
 import ./rules/journey { played }
@@ -8,13 +9,12 @@ import ./rules/samples { long_stalks }
 
 with test_tabs
 
-// The picture is 460 units high, and its counts and meter marks are in the last 100.
 test "the zoom buttons are clear of the ground's counts and meter marks" {
   tab = come_back_to(played(Meadow(8), [16, 100]), is_on_ending: true)
   wait(1s)
   (picture, buttons) =
     (tab.bounding_box(css("#panorama")), tab.bounding_box(css(".zoomable-buttons")))
-  ground = picture.y + picture.height * 360.0 / 460.0
+  ground = picture.y + ground_level * panorama_unit(tab)
   expect buttons.y + buttons.height <= ground or buttons.y >= picture.y + picture.height
 }
 
@@ -27,8 +27,7 @@ test "in any window, no button lies on the panorama or on another, and the zoom 
   ] {
     tab.resize(width, height)
     wait(1s)
-    boxes = tab.bounding_boxes(css(".zoomable-frame, .ending button"))
-    for i, box in boxes { expect not boxes[..i].any(other => other.overlaps(box)) }
+    check_no_overlaps(tab.bounding_boxes(css(".zoomable-frame, .ending button")))
 
     before = tab.bounding_box(css("#panorama")).width
     tab.click("Zoom in")
@@ -37,9 +36,6 @@ test "in any window, no button lies on the panorama or on another, and the zoom 
     tab.click("Zoom out")
   }
 }
-
-// The picture has 0.52 units to a millimeter from 700 mm upwind, and its ground is at 360.
-fn across(place: Int) -> F64 { F64(place + 700) * 0.52 }
 
 test "the panorama has the rival's pale mushrooms, and a flag for each line, even one that died out"
     with Lettering = FakeLettering() {
@@ -56,9 +52,8 @@ test "the panorama has the rival's pale mushrooms, and a flag for each line, eve
   wait(1s)
 
   // A pale cap is bluer than the sky, even at dusk.
-  unit = tab.bounding_box(css("#panorama")).height / 460.0
   caps = [0, 700, 1_356, 2_118, 3_446, 4_162, 5_694, 7_000, 9_270, 13_160].filter(
-    place => tab.color_at(css("#panorama"), across(place + 30) * unit, 208.0 * unit).b > 170
+    place => panorama_color(tab, place + 30, 208.0).b > 170
   )
 
   expect caps == [0, 1_356, 2_118, 3_446, 4_162, 5_694, 9_270]
@@ -75,7 +70,7 @@ test "two flags at one place hide neither each other nor a caption"
 
 fn is_in_view(tab: BrowserTab, place: Int) -> Bool {
   (frame, picture) = (tab.bounding_box(css(".panorama")), tab.bounding_box(css("#panorama")))
-  x = picture.x + across(place) * picture.height / 460.0
+  x = picture.x + across(place) * panorama_unit(tab)
   frame.x + 40.0 < x < frame.x + frame.width - 40.0
 }
 

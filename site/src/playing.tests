@@ -4,6 +4,7 @@ import test_tabs { BrowserTab, css, open_blank_tab, wait }
 import ./rules/journey { Journey, played }
 import ./rules/kept { KeptJourney, KeptRival }
 import ./rules/meadow { Meadow }
+import ./rules/night { Drops }
 
 pub fn open_game(
   address: Str = "/?meadow=1",
@@ -18,8 +19,8 @@ pub fn open_game(
   tab
 }
 
-pub fn begin() -> BrowserTab {
-  tab = open_game()
+pub fn begin(address: Str = "/?meadow=1") -> BrowserTab {
+  tab = open_game(address)
   tab.click("Begin")
   tab
 }
@@ -32,6 +33,19 @@ pub fn keep(
 ) {
   kept = json.encode(KeptJourney.of(journey, is_on_ending, rival))
   tab.store(:local, "journey-{journey.meadow.number}", kept)
+}
+
+// What's saved for one best. It's written out here, so that the page has to go on reading this
+// text.
+pub fn bests_text(number: Int, distance: Int, stalks: [Drops] = []) -> Text {
+  distances = "\"distances\":[[{number},{distance}]]"
+  if stalks.is_empty() { return "\{{distances}}" }
+  "\{{distances},\"stalks\":[[{number},[{stalks.map(drops => "{drops}").join(",")}]]]}"
+}
+
+// Makes this journey the best in meadow 8.
+pub fn keep_best(tab: BrowserTab, stalks: [Drops]) {
+  tab.store(:local, "bests", bests_text(8, played(Meadow(8), stalks).distance(), stalks: stalks))
 }
 
 // Opens the page at a journey that was left on an earlier visit, which is quicker than playing it.
@@ -84,12 +98,12 @@ pub fn play_night(tab: BrowserTab, drops: Int) {
   wait_for_dawn(tab)
 }
 
-// In the first meadow, this takes root 1.25 m away, and then spends the second night on stalk.
-pub fn finish_short_journey(tab: BrowserTab) {
-  play_night(tab, 17)
-  tab.click("Next night")
+// Opens no more caps, and goes on to the ending, whose buttons work once it has shown for a while.
+pub fn end_journey(tab: BrowserTab, shown_for: Duration = 1s) {
+  if tab.is_visible("Next night") { tab.click("Next night") }
   wait_for_dawn(tab)
   tab.click("See the journey")
+  wait(shown_for)
 }
 
 // The page, and a journey that's kept in step with it, so that a test knows to the millisecond what

@@ -1,9 +1,10 @@
 // One click, tap or key does one thing at most, and a click that's called off does nothing.
 import test_tabs { BoundingBox, BrowserTab, css, role, wait }
-import ./playing { come_back_to, grow_to, keep, open_game, wait_for_dawn }
+import ./measuring { top_layer }
+import ./playing { come_back_to, grow_to, keep, keep_best, open_game, wait_for_dawn }
 import ./rules/journey { played }
 import ./rules/meadow { Meadow }
-import ./rules/samples { rising_after }
+import ./rules/samples { long_stalks, rising_after }
 
 with test_tabs
 
@@ -63,10 +64,6 @@ fn open_scene(scene: Scene) -> BrowserTab {
   tab
 }
 
-fn top_layer(tab: BrowserTab) -> Text {
-  css(if tab.count(css("dialog")) == 0 { "html" } else { "dialog" })
-}
-
 // Everything that can be clicked. Stet's notice covers the dock, and a click beside the help closes
 // it.
 fn controls(tab: BrowserTab) -> List<BoundingBox> {
@@ -118,7 +115,7 @@ test "a finished click still gives the keys to a button that doesn't hand them o
 fn open_on_phone() -> BrowserTab {
   tab = open_game("/?meadow=8", has_touch: true)
   tab.resize(360, 640)
-  tab.store(:local, "bests", `{"distances":[[8,23206]],"stalks":[[8,[16,76,16,52,76,28,58]]]}`)
+  keep_best(tab, long_stalks)
   tab
 }
 

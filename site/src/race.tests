@@ -1,5 +1,6 @@
 // The race as the page shows it, from the title screen to each dawn.
 import test_tabs { css, wait }
+import ./measuring { check_no_overlaps }
 import ./playing { come_back_to, grow_to, keep, open_game, standings, wait_for_dawn }
 import ./rules/journey { played }
 import ./rules/meadow { Meadow }
@@ -38,9 +39,8 @@ test "in any window, the dawn report has the lead, and covers none of the top ba
     expect not tab.overflows_horizontally(css("html, .dawn"))
     expect tab.bounding_box(css(".lead")).height < 25.0
     boxes = tab.bounding_boxes(css(".progress, header .rival, .meadow, .tools, .dawn"))
-    for i, box in boxes {
-      expect box.y >= 0.0 and not boxes[..i].any(other => other.overlaps(box))
-    }
+    expect boxes.all(box => box.y >= 0.0)
+    check_no_overlaps(boxes)
   }
 }
 

@@ -1,25 +1,22 @@
 // Repeat as the page offers it. These are all in meadow 8.
 import test_tabs { BoundingBox, BrowserTab, css, wait }
+import ./measuring { check_no_overlaps }
 import ./playing {
-  grow_to, keep, logged, open_game, play_night, spores_left, standings, wait_for_dawn,
+  begin, grow_to, keep, keep_best, logged, open_game, play_night, spores_left, standings,
+  wait_for_dawn,
 }
 import ./rules/journey { played }
 import ./rules/kept { KeptRival }
 import ./rules/meadow { Meadow }
+import ./rules/night { Drops }
 import ./rules/rival { Rival }
 import ./rules/samples { long_figures, long_link, long_stalks, rising_after }
 
 with test_tabs
 
-fn open_with_best(stalks: [Int], has_touch: Bool = false) -> BrowserTab {
-  best = Rival.of(:best, Meadow(8), stalks) else panic("that's a finished journey")
-  figures = stalks.map(drops => "{drops}").join(",")
+fn open_with_best(stalks: [Drops], has_touch: Bool = false) -> BrowserTab {
   tab = open_game("/?meadow=8", has_touch: has_touch)
-  tab.store(
-    :local,
-    "bests",
-    "\{\"distances\":[[8,{best.distance()}]],\"stalks\":[[8,[{figures}]]]}",
-  )
+  keep_best(tab, stalks)
   tab
 }
 
@@ -152,8 +149,7 @@ test "a mark of 0 is repeated while the mushroom sprouts, and one of 100 isn't o
 test "R does nothing against the wild parasol or a challenger, even once their marks show" {
   set_time_limit(4m)
   (address, mark) = each(("/?meadow=8", 60), ("/?meadow=8&rival=16-100", 16))
-  tab = open_game(address)
-  tab.click("Begin")
+  tab = begin(address)
   for drops in [10, mark] {
     grow_to(tab, drops)
     tab.press("r")
@@ -314,9 +310,8 @@ fn layouts(tab: BrowserTab) -> List<List<BoundingBox>> {
     tab.resize(width, height)
     expect not tab.overflows_horizontally(css("html, .dock, .dock button, .gauge p"))
     boxes = tab.bounding_boxes(css(".stage, .lookout, .dock button, .gauge"))
-    for i, box in boxes {
-      expect box.y + box.height <= F64(height) and not boxes[..i].any(other => other.overlaps(box))
-    }
+    expect boxes.all(box => box.y + box.height <= F64(height))
+    check_no_overlaps(boxes)
 
     mark = tab.bounding_box(css(".mark"))
     expect not tab.bounding_boxes(css(".dock button")).any(button => button.overlaps(mark))
