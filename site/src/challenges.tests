@@ -1,10 +1,7 @@
 // Links that bring a challenger, all in meadow 8.
 import json
 import test_tabs { BrowserTab, css, wait }
-import ./playing {
-  begin, come_back_to, end_journey, grow_to, keep, keep_best, logged, open_game, play_night,
-  standings,
-}
+import ./playing { begin, come_back_to, end_journey, grow_to, keep, keep_best, logged, open_game, play_night, standings }
 import ./rules/journey { Journey, played }
 import ./rules/kept { KeptJourney, KeptRival }
 import ./rules/meadow { Meadow }

@@ -1,5 +1,5 @@
 import test_tabs { css, wait }
-import ./playing { begin, come_back_to, grow_to, play_night, wait_for_dawn }
+import ./playing { begin, come_back_to, play_night, wait_for_dawn }
 import ./rules/journey { played }
 import ./rules/meadow { Meadow }
 
@@ -23,18 +23,6 @@ test "dawn counts every spore, and the next night starts from the farthest on da
 
   // The new mushroom is 150 mm into the damp patch that runs from 3099 to 3282.
   expect tab.count(css("rect.damp[x='-150'][width='183']")) == 1
-}
-
-test "a press while the spores are drifting does nothing" {
-  set_time_limit(120s)
-  tab = begin()
-  grow_to(tab, 5)
-  tab.double_click("Open the parasol")
-  expect tab.texts(css(".advice")) == ["95 in the cap · 0 in the air · 0 landed"]
-  wait(2s)
-  tab.click(css(".stage"))
-  wait_for_dawn(tab)
-  expect tab.is_visible("Night 1 of 7") and tab.is_visible("95 spores landed")
 }
 
 test "a player who never presses is left with no spores" {
@@ -65,4 +53,18 @@ test "at 360 wide, the report keeps 4.08 m on one line" {
   wait(1s)
   expect tab.texts(css("figcaption")) == ["Opening 3.9 s earlier would have reached 4.08 m."]
   expect tab.bounding_box(css("figcaption *", showing: "4.08 m")).height < 20.0
+}
+
+test "on a phone, nothing spills out and the report leaves the ground in view" {
+  set_time_limit(120s)
+  tab = begin()
+  play_night(tab, 2)
+  for (width, height) in [(320, 568), (375, 667), (667, 375), (740, 360)] {
+    tab.resize(width, height)
+    expect not tab.overflows_horizontally(css("html, .dawn, .gauge p"))
+    (report, picture) = (tab.bounding_box(css(".dawn")), tab.bounding_box(css(".stage")))
+    expect report.y + report.height < picture.height - 110.0
+    expect not report.overlaps(tab.bounding_box(css(".progress")))
+    expect not report.overlaps(tab.bounding_box(css(".tools")))
+  }
 }

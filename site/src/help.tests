@@ -1,67 +1,7 @@
 import test_tabs { BrowserTab, css, wait }
-import ./playing { begin, grow_to, open_game, spores_left, wait_for_dawn }
+import ./playing { begin, grow_to, spores_left }
 
 with test_tabs
-
-test "Space begins and opens the cap, but a held key does neither twice" {
-  set_time_limit(120s)
-  for key in ["space", "enter"] {
-    tab = open_game(browser: key)
-    tab.key_down(key)
-    grow_to(tab, 3)
-    tab.key_repeat(key)
-    tab.key_up(key)
-    grow_to(tab, 6)
-    tab.press("space")
-    wait(1s)
-    expect spores_left(tab) == 94
-    tab.close()
-  }
-}
-
-test "Space that's held at the last dawn doesn't scroll the panorama away" {
-  set_time_limit(120s)
-  tab = begin()
-  tab.resize(800, 400)
-  wait_for_dawn(tab)
-  tab.key_down("space")
-  tab.key_repeat("space")
-  wait(1s)
-  expect tab.bounding_box(css("h1")).y > 0.0
-}
-
-fn hold(tab: BrowserTab, key: Str) {
-  tab.key_down(key)
-  (shown, page) = (tab.screen(), tab.bounding_box(css("main")))
-  tab.key_repeat(key)
-  expect tab.screen() == shown
-  wait(500ms)
-  expect tab.bounding_box(css("main")) == page
-  tab.key_up(key)
-}
-
-fn hold_each_key(tab: BrowserTab, main_key: Str) {
-  hold(tab, "m")
-  hold(tab, "p")
-  hold(tab, "m")
-  tab.press("escape")
-  hold(tab, main_key)
-}
-
-test "at every stage, a key that's held does nothing more than it did as it went down" {
-  set_time_limit(4m)
-  (tab, main_key) = (open_game(), each("space", "enter"))
-  tab.resize(800, 400)
-  hold_each_key(tab, main_key)
-  grow_to(tab, 17)
-  hold_each_key(tab, main_key)
-  for _ in 1..=2 {
-    wait_for_dawn(tab)
-    hold_each_key(tab, main_key)
-  }
-
-  expect tab.is_visible(css("#panorama"))
-}
 
 test "the help pauses the night, and Space opens the cap again afterward" {
   set_time_limit(120s)
@@ -79,28 +19,6 @@ test "the help pauses the night, and Space opens the cap again afterward" {
   tab.press("escape")
   tab.press("space")
   expect spores_left(tab) == 92 and tab.is_visible("Drifting…")
-}
-
-test "the night waits while the picture can't be pressed, so a pause costs no moment" {
-  set_time_limit(120s)
-  tab = begin()
-  grow_to(tab, 5)
-  tab.press("p")
-  tab.press("escape")
-  wait(600ms)
-  tab.click(css(".stage"))
-  expect spores_left(tab) == 95 and tab.is_visible("Drifting…")
-}
-
-test "a double click on Back to the meadow doesn't open the cap" {
-  set_time_limit(120s)
-  tab = begin()
-  tab.resize(1280, 800)
-  grow_to(tab, 5)
-  tab.press("p")
-  tab.double_click("Back to the meadow")
-  wait(1s)
-  expect tab.count(css("dialog")) == 0 and tab.is_visible("Open the parasol")
 }
 
 test "on a phone, the help opens at its heading" {

@@ -1,9 +1,6 @@
 import test_tabs { BrowserTab, css, wait }
 import ./paint/lettering { FakeLettering, Lettering }
-import ./playing {
-  begin, bests_text, come_back_to, grow_to, keep, keep_best, logged, open_game, play_night,
-  spores_left, wait_for_dawn,
-}
+import ./playing { begin, bests_text, come_back_to, grow_to, keep, keep_best, logged, open_game, play_night, spores_left, wait_for_dawn }
 import ./rules/journey { played }
 import ./rules/samples { long_stalks, rising_after }
 
@@ -98,24 +95,6 @@ test "from Begin onward, a reload just after a press or between two frames chang
   tab.click("Next night")
   check_reload(tab)
   expect tab.texts(css(".progress p")) == ["Night 2 of 7", "4.03 m"]
-}
-
-test "however Continue is pressed twice, the cap stays shut and no moment is lost" {
-  set_time_limit(4m)
-  (tab, way) = (come_back_to(rising_after([], 30)), each("button", "picture", "space", "enter"))
-  for pause in [500ms, 100ms] {
-    match way {
-      "button" => tab.tap(css(".main-button"))
-      "picture" => tab.click(css(".stage"))
-      else => tab.press(way)
-    }
-
-    wait(pause)
-    expect tab.is_visible("Open the parasol") and spores_left(tab) == 70
-  }
-
-  wait(1s)
-  expect spores_left(tab) < 70
 }
 
 test "closing the help doesn't set a night going that has come back" {

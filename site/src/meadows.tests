@@ -1,9 +1,6 @@
 import test_tabs { css, wait }
 import ./paint/lettering { FakeLettering, Lettering }
-import ./playing {
-  begin, bests_text, come_back_to, end_journey, logged, open_game, play_night, standings,
-  wait_for_dawn,
-}
+import ./playing { begin, bests_text, come_back_to, end_journey, logged, open_game, play_night, standings, wait_for_dawn }
 import ./rules/journey { played }
 import ./rules/meadow { Meadow }
 import ./rules/night { Drops }

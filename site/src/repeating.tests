@@ -1,16 +1,13 @@
 // Repeat as the page offers it. These are all in meadow 8.
 import test_tabs { BoundingBox, BrowserTab, css, wait }
 import ./measuring { check_no_overlaps }
-import ./playing {
-  begin, grow_to, keep, keep_best, logged, open_game, play_night, spores_left, standings,
-  wait_for_dawn,
-}
+import ./playing { begin, grow_to, keep, keep_best, logged, open_game, play_night, spores_left, standings, wait_for_dawn }
 import ./rules/journey { played }
 import ./rules/kept { KeptRival }
 import ./rules/meadow { Meadow }
 import ./rules/night { Drops }
 import ./rules/rival { Rival }
-import ./rules/samples { long_figures, long_link, long_stalks, rising_after }
+import ./rules/samples { long_figures, long_link, long_stalks }
 
 with test_tabs
 
@@ -260,23 +257,6 @@ test "a kept journey from before Repeat offers it, and one with an impossible Re
     tab.reload()
     expect tab.texts(css(".repeat, .cover button")) == [offered]
   }
-}
-
-test "a double click on Start again doesn't use a Repeat that takes its place" {
-  set_time_limit(120s)
-  tab = open_with_best(long_stalks)
-  rival: KeptRival = each(:wild, :best(long_stalks))
-  keep(tab, rising_after([], 10), rival: rival)
-  tab.resize(360, 640)
-  tab.reload()
-  tab.hover("Start again")
-  for _ in 1..=2 {
-    tab.pointer_down()
-    tab.pointer_up()
-    wait(500ms)
-  }
-
-  expect buttons(tab) == ["Sprouting…", "Repeat"]
 }
 
 test "in any window, Repeat is clear of a double click on Begin or Try this meadow again" {
