@@ -1,3 +1,4 @@
+// The ending's words, figures and choices. panorama_view.tests has the panorama's tour and fit.
 import test_tabs { BrowserTab, css, wait }
 import ./measuring { across, ground_level, panorama_color }
 import ./paint/lettering { FakeLettering, Lettering, Writing, check_counts, counts_in, tally }
@@ -110,7 +111,7 @@ test "the longest journey that's known has its figures, and is saved whole" {
   expect save_picture(tab) == ("parasol-meadow-375.png", 15_980, 385)
 }
 
-test "the panorama travels until it's touched, and the meadow can then be tried again" {
+test "a line that ends early says so, in the heading and in the logbook" {
   set_time_limit(4m)
   tab = begin()
   play_night(tab, 17)
@@ -122,22 +123,6 @@ test "the panorama travels until it's touched, and the meadow can then be tried 
     "The line ended here. Of 83 spores, 32 found damp soil.",
   ]
   expect tab.texts(css("tbody tr"))[1] == "Night 2 100 0 0 0 0 0 None rooted 60 2.43 m"
-
-  start = tab.bounding_box(css("#panorama"))
-  wait(2s)
-  expect tab.bounding_box(css("#panorama")).x < start.x
-  tab.point_at(css(".panorama"), 300.0, 100.0)
-  tab.pointer_down()
-  tab.point_at(css(".panorama"), 340.0, 100.0)
-  tab.pointer_up()
-  wait(1s)
-  held = tab.bounding_box(css("#panorama"))
-  wait(2s)
-  expect tab.bounding_box(css("#panorama")) == held
-
-  tab.press("space")
-  tab.click("Try this meadow again")
-  expect tab.texts(css(".progress p")) == ["Night 1 of 7", "0.00 m"]
 }
 
 test "a journey with no press sets no best, so the next try races the wild parasol" {
@@ -187,52 +172,4 @@ test "on any screen, nothing from an ending covers the next journey's map, gauge
       for y in 10..dock.height.to_int_clamped() by 35 { tab.point_at(css(".dock"), F64(x), F64(y)) }
     }
   }
-}
-
-test "a phone that's turned on its side still shows the panorama from the sky to the soil" {
-  set_time_limit(4m)
-  tab = begin()
-  tab.resize(360, 740)
-  end_journey(tab)
-  tab.resize(740, 360)
-  wait(500ms)
-  (frame, picture) = (tab.bounding_box(css(".panorama")), tab.bounding_box(css("#panorama")))
-  expect picture.height <= frame.height + 1.0
-}
-
-// The picture is as large as it can be with all its height in view, and has no gap at one end.
-fn check_fit(tab: BrowserTab) {
-  (frame, picture) = (tab.bounding_box(css(".panorama")), tab.bounding_box(css("#panorama")))
-  expect picture.height.is_near(frame.height, 1.0) and picture.y.is_near(frame.y, 1.0)
-  spare = frame.width - picture.width
-  if spare > 0.0 {
-    expect picture.x.is_near(frame.x + spare / 2.0, 1.0)
-  } else {
-    expect frame.x + spare - 1.0 <= picture.x <= frame.x + 1.0
-  }
-}
-
-fn check_fit_in_each_window(tab: BrowserTab) {
-  for (width, height) in [(740, 360), (360, 740), (2_400, 500), (320, 568), (1_280, 800)] {
-    tab.resize(width, height)
-    wait(250ms)
-    check_fit(tab)
-  }
-}
-
-test "the panorama fits any window, as it travels, once it has stopped, and after it's dragged" {
-  set_time_limit(6m)
-  tab = begin()
-  tab.set_reduced_motion(each(false, true))
-  end_journey(tab)
-  check_fit_in_each_window(tab)
-  wait(10s)
-  check_fit_in_each_window(tab)
-
-  tab.point_at(css(".panorama"), 300.0, 100.0)
-  tab.pointer_down()
-  tab.point_at(css(".panorama"), 340.0, 100.0)
-  tab.pointer_up()
-  wait(1s)
-  check_fit_in_each_window(tab)
 }

@@ -1,6 +1,9 @@
 import test_tabs { BrowserTab, css, wait }
 import ./paint/lettering { FakeLettering, Lettering }
-import ./playing { begin, bests_text, come_back_to, grow_to, keep, keep_best, logged, open_game, play_night, spores_left, wait_for_dawn }
+import ./playing {
+  begin, bests_text, come_back_to, grow_to, keep, keep_best, logged, open_game, play_night,
+  spores_left, wait_for_dawn,
+}
 import ./rules/journey { played }
 import ./rules/samples { long_stalks, rising_after }
 

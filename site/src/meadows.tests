@@ -1,6 +1,9 @@
 import test_tabs { css, wait }
 import ./paint/lettering { FakeLettering, Lettering }
-import ./playing { begin, bests_text, come_back_to, end_journey, logged, open_game, play_night, standings, wait_for_dawn }
+import ./playing {
+  begin, bests_text, come_back_to, end_journey, logged, open_game, play_night, standings,
+  wait_for_dawn,
+}
 import ./rules/journey { played }
 import ./rules/meadow { Meadow }
 import ./rules/night { Drops }
@@ -139,19 +142,6 @@ test "a best from before there were rivals shows and has to be beaten, but isn't
     == ["You lost by 9.13 m", "Your best in meadow 8 is 23.21 m."]
   tab.click("Try this meadow again")
   expect standings(tab) == ["0.00 m", "The wild parasol 0.00 m"]
-}
-
-test "the title screen follows another tab's best, unless its stalks don't go that far" {
-  tab = open_game("/?meadow=8")
-  for (distance, stalks, rival) in [
-    (4_034, "16,100", "Your best, 4.03 m"),
-    (9_000, "16,100", "The wild parasol, 13.16 m"),
-    (4_026, "22,100", "Your best, 4.03 m"),
-    (4_034, "16,101", "The wild parasol, 13.16 m"),
-  ] {
-    tab.store(:local, "bests", "\{\"distances\":[[8,{distance}]],\"stalks\":[[8,[{stalks}]]]}")
-    expect tab.texts(css(".rival")) == ["Your rival: {rival}"]
-  }
 }
 
 // Opening at 16 goes 4,034 mm, and opening at 22 goes 4,026.

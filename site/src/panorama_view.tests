@@ -1,7 +1,8 @@
+// The panorama as it's shown: its marks, its tour and its fit.
 import test_tabs { BrowserTab, css, wait }
 import ./measuring { across, check_no_overlaps, ground_level, panorama_color, panorama_unit }
 import ./paint/lettering { FakeLettering, Lettering }
-import ./playing { come_back_to }
+import ./playing { begin, come_back_to, end_journey, play_night }
 import ./rules/journey { played }
 import ./rules/meadow { Meadow }
 import ./rules/night { Drops }
@@ -100,4 +101,74 @@ test "with reduced motion, the panorama shows its left end and stays there" {
   expect picture.x.is_near(frame.x, 1.0) and picture.width > 2.0 * frame.width
   wait(20s)
   expect tab.bounding_box(css("#panorama")) == picture
+}
+
+test "the panorama travels until it's touched, and the meadow can then be tried again" {
+  set_time_limit(4m)
+  tab = begin()
+  play_night(tab, 17)
+  end_journey(tab, shown_for: 0s)
+  start = tab.bounding_box(css("#panorama"))
+  wait(2s)
+  expect tab.bounding_box(css("#panorama")).x < start.x
+  tab.point_at(css(".panorama"), 300.0, 100.0)
+  tab.pointer_down()
+  tab.point_at(css(".panorama"), 340.0, 100.0)
+  tab.pointer_up()
+  wait(1s)
+  held = tab.bounding_box(css("#panorama"))
+  wait(2s)
+  expect tab.bounding_box(css("#panorama")) == held
+
+  tab.press("space")
+  tab.click("Try this meadow again")
+  expect tab.texts(css(".progress p")) == ["Night 1 of 7", "0.00 m"]
+}
+
+test "a phone that's turned on its side still shows the panorama from the sky to the soil" {
+  set_time_limit(4m)
+  tab = begin()
+  tab.resize(360, 740)
+  end_journey(tab)
+  tab.resize(740, 360)
+  wait(500ms)
+  (frame, picture) = (tab.bounding_box(css(".panorama")), tab.bounding_box(css("#panorama")))
+  expect picture.height <= frame.height + 1.0
+}
+
+// The picture is as large as it can be with all its height in view, and has no gap at one end.
+fn check_fit(tab: BrowserTab) {
+  (frame, picture) = (tab.bounding_box(css(".panorama")), tab.bounding_box(css("#panorama")))
+  expect picture.height.is_near(frame.height, 1.0) and picture.y.is_near(frame.y, 1.0)
+  spare = frame.width - picture.width
+  if spare > 0.0 {
+    expect picture.x.is_near(frame.x + spare / 2.0, 1.0)
+  } else {
+    expect frame.x + spare - 1.0 <= picture.x <= frame.x + 1.0
+  }
+}
+
+fn check_fit_in_each_window(tab: BrowserTab) {
+  for (width, height) in [(740, 360), (360, 740), (2_400, 500), (320, 568), (1_280, 800)] {
+    tab.resize(width, height)
+    wait(250ms)
+    check_fit(tab)
+  }
+}
+
+test "the panorama fits any window, as it travels, once it has stopped, and after it's dragged" {
+  set_time_limit(6m)
+  tab = begin()
+  tab.set_reduced_motion(each(false, true))
+  end_journey(tab)
+  check_fit_in_each_window(tab)
+  wait(10s)
+  check_fit_in_each_window(tab)
+
+  tab.point_at(css(".panorama"), 300.0, 100.0)
+  tab.pointer_down()
+  tab.point_at(css(".panorama"), 340.0, 100.0)
+  tab.pointer_up()
+  wait(1s)
+  check_fit_in_each_window(tab)
 }

@@ -61,6 +61,11 @@ pub fn come_back_to(
   tab
 }
 
+// The title screen's rival, and its notice if it has one.
+pub fn introduction(tab: BrowserTab) -> List<Text> {
+  tab.texts(css(".cover .rival, .cover .notice"))
+}
+
 // The player's total, the rival's name and total, and at dawn the lead.
 pub fn standings(tab: BrowserTab) -> List<Text> {
   tab.texts(css(".distance, header .rival, .lead"))

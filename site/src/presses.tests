@@ -2,7 +2,9 @@
 // called off does nothing. waits.tests has what each wait after a double press blocks.
 import test_tabs { BoundingBox, BrowserTab, css, role, wait }
 import ./measuring { top_layer }
-import ./playing { begin, come_back_to, grow_to, keep, keep_best, open_game, spores_left, wait_for_dawn }
+import ./playing {
+  begin, come_back_to, grow_to, keep, keep_best, open_game, spores_left, wait_for_dawn,
+}
 import ./rules/journey { played }
 import ./rules/meadow { Meadow }
 import ./rules/samples { long_stalks, rising_after }

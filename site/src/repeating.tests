@@ -1,7 +1,10 @@
 // Repeat as the page offers it. These are all in meadow 8.
 import test_tabs { BoundingBox, BrowserTab, css, wait }
 import ./measuring { check_no_overlaps }
-import ./playing { begin, grow_to, keep, keep_best, logged, open_game, play_night, spores_left, standings, wait_for_dawn }
+import ./playing {
+  begin, grow_to, keep, keep_best, logged, open_game, play_night, spores_left, standings,
+  wait_for_dawn,
+}
 import ./rules/journey { played }
 import ./rules/kept { KeptRival }
 import ./rules/meadow { Meadow }
