@@ -21,17 +21,9 @@ test "the help pauses the night, and Space opens the cap again afterward" {
   expect spores_left(tab) == 92 and tab.is_visible("Drifting…")
 }
 
-test "on a phone, the help opens at its heading" {
-  tab = begin()
-  tab.resize(667, 375)
-  tab.press("p")
-  wait(1s)
-  expect tab.bounding_box(css("dialog h2")).y > tab.bounding_box(css("dialog")).y
-}
-
 fn is_in_view(tab: BrowserTab, target: Str) -> Bool {
   (box, dialog) = (tab.bounding_box(target), tab.bounding_box(css("dialog")))
-  dialog.y <= box.y and box.y + box.height <= dialog.y + dialog.height
+  dialog.y < box.y and box.y + box.height <= dialog.y + dialog.height
 }
 
 test "in any window, the help shows its start and the way back, and can be read to its end" {
@@ -40,8 +32,11 @@ test "in any window, the help shows its start and the way back, and can be read 
   for (width, height) in [(320, 568), (360, 640), (667, 375), (740, 300), (800, 600), (900, 900)] {
     tab.resize(width, height)
     tab.press("p")
-    wait(500ms)
-    expect is_in_view(tab, css("dialog h2")) and is_in_view(tab, "Back to the meadow")
+    for _ in 1..=2 {
+      wait(500ms)
+      expect is_in_view(tab, css("dialog h2")) and is_in_view(tab, "Back to the meadow")
+    }
+
     expect tab.is_focused("Back to the meadow")
 
     tab.scroll_by(css("dialog"), 0.0, 2_000.0)

@@ -7,16 +7,6 @@ import ./rules/samples { long_stalks }
 
 with test_tabs
 
-fn seven_nights() -> BrowserTab {
-  come_back_to(played(Meadow(8), long_stalks), is_on_ending: true)
-}
-
-test "at 360 by 640, the seven nights fit on one screen" {
-  tab = seven_nights()
-  tab.resize(360, 640)
-  expect tab.count(css("tbody tr")) == 7 and tab.bounding_box(css(".logbook")).height < 640.0
-}
-
 const windows = [
   (360, 640), (390, 800), (500, 700), (667, 375), (720, 900), (800, 600), (481, 700), (1_089, 600),
   (1_280, 800),
@@ -29,7 +19,7 @@ test "in any window, the logbook has every heading and figure on one screen, how
   stalks: List<Drops> = each(long_stalks, [0, 16, 100])
   tab = come_back_to(played(Meadow(8), stalks), is_on_ending: true, has_touch: each(false, true))
   cells = tab.texts(css("th, td"))
-  expect cells.size == 10 * (1 + 7)
+  expect tab.count(css("tbody tr")) == 7 and cells.size == 10 * (1 + 7)
   for (width, height) in windows {
     tab.resize(width, height)
     expect tab.texts(css("th, td")).sorted() == cells.sorted()
@@ -48,7 +38,7 @@ fn right_margin(tab: BrowserTab) -> F64 {
 }
 
 test "on a laptop, the last column has a margin" {
-  tab = seven_nights()
+  tab = come_back_to(played(Meadow(8), long_stalks), is_on_ending: true)
   tab.resize(1_280, 800)
   expect right_margin(tab) >= 12.0
 }
