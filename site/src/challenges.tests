@@ -10,9 +10,14 @@ import ./rules/samples { long_figures, long_link }
 
 with test_tabs
 
-test "the README's link names its challenger" {
+test "the README's example runs as shown" {
+  set_time_limit(120s)
   tab = open_game("/?meadow=8&rival=16-40-100")
   expect introduction(tab) == ["Your rival: The challenger, 4.79 m"]
+  tab.click("Begin")
+  play_night(tab, 16)
+  expect tab.is_visible("Stalk 16 drops")
+  expect standings(tab) == ["4.03 m", "The challenger 4.03 m", "Level"]
 }
 
 test "a challenger shows its drops only as it opens, and comes back by a reload or by its link" {
